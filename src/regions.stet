@@ -1,0 +1,55 @@
+// Divides the ranges into regions, and says what the samples show about each.
+//
+// The regions follow from the samples alone. Nothing remembers which cells were split earlier, so
+// nothing can depend on the order in which the samples came.
+import ./grid { Cell, Grid, Point, Steps, fine }
+import ./samples { Sample, disagree }
+
+pub table Verdict | is_resolved: Bool {
+  matches         | true
+  ruled_out       | true
+  boundary        | false  // Its samples disagree, and it's as small as the fine steps allow.
+  failed_run      | false  // One of its samples has no answer.
+  unfinished      | false  // It needs runs that haven't been made.
+}
+
+// `wanted` has the points that have to be run before more can be said about the region.
+pub data Region { cell: Cell, verdict: Verdict, wanted: List<Point> = [] }
+
+pub fn survey(grid: Grid, samples: [Sample]) -> List<Region> {
+  survey_cell(grid.whole, grid.coarse, samples)
+}
+
+// A cell is judged by every sample that it contains, and not just by its corners. A neighbor that's
+// subdivided puts samples on the face between them, and those may show what the corners missed.
+fn survey_cell(cell: Cell, coarse: Steps, nearby: [Sample]) -> List<Region> {
+  samples = nearby.filter(sample => cell.contains(sample.point))
+  if cell.can_split(coarse) { return survey_parts(cell.split(coarse), coarse, samples) }
+
+  must_split = cell.can_split(fine) and disagree(samples)
+  needed = if must_split {
+    cell.split(fine).flat_map(part => part.corners())
+  } else {
+    cell.corners()
+  }
+
+  wanted = needed.filter(point => not samples.any(sample => sample.point == point))
+  if not wanted.is_empty() { return [Region { cell, verdict: :unfinished, wanted }] }
+  if must_split { return survey_parts(cell.split(fine), coarse, samples) }
+
+  [Region { cell, verdict: judge(samples) }]
+}
+
+fn survey_parts(parts: [Cell], coarse: Steps, samples: [Sample]) -> List<Region> {
+  var regions = List<Region>()
+  for part in parts { regions.append(survey_cell(part, coarse, samples)) }
+
+  regions
+}
+
+// Judges a cell whose corners have all been run, and which won't be split.
+fn judge(samples: [Sample]) -> Verdict {
+  if not samples.all(sample => sample.is_answered()) { return :failed_run }
+  if samples.all(sample => sample.matches()) { return :matches }
+  if disagree(samples) { :boundary } else { :ruled_out }
+}

@@ -1,0 +1,36 @@
+// What's known about the points that were run.
+import ./evidence { Reading }
+import ./grid { Point }
+
+// How one run ended. Only an answer says anything about the scenario.
+pub type Outcome = answered(List<Reading>) | hung | failed(why: Text) | interrupted
+
+// A point's runs: `retries` that hung, and then the last one, which ended with `outcome`.
+pub data Sample { point: Point, retries: Size = 0, outcome: Outcome }
+
+pub fn Sample.run_count(self) -> Int { @retries + 1 }
+
+pub fn Sample.is_answered(self) -> Bool { @outcome is :answered(_) }
+
+pub fn Sample.matches(self) -> Bool {
+  @outcome is :answered(readings) and readings.all(reading => reading.side is :within)
+}
+
+pub fn Sample.contradicts(self) -> Bool { @is_answered() and not @matches() }
+
+// Whether some samples match and others contradict, or they contradict with no reason in common.
+// One skid that's too short and another that's too long disagree, as a match may lie between them.
+pub fn disagree(samples: [Sample]) -> Bool {
+  first = samples.first_where(sample => sample.contradicts()) else return false
+  :answered(readings) = first.outcome else panic("a sample that contradicts has an answer")
+  for at, reading in readings {
+    if reading.side is :within { continue }
+    is_common = samples.all(sample => {
+      if sample.outcome is :answered(others) { others[at].side == reading.side } else { true }
+    })
+
+    if is_common { return false }
+  }
+
+  true
+}
