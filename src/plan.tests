@@ -1,0 +1,119 @@
+import ./evidence { Side }
+import ./helpers { answer, grid_to, point }
+import ./regions { Verdict }
+import ./samples { Outcome }
+
+type Small = Size where it <= 6
+type Spacing = Size where 1 <= it <= 6
+type Budget = Size where it <= 300
+type FewAttempts = Size where 1 <= it <= 3
+
+// A made-up simulator. Its one reading grows along every axis, and fits from `fits_from` to
+// `fits_from + leeway`. Some points crash, and some hang once for each time that they're listed.
+data World {
+  fits_from: Small,
+  leeway: Small,
+  crashes: List<(Small, Small, Small)> = [],
+  hangs: List<(Small, Small, Small)> = [],
+}
+
+fn World.side_at(self, place: Point) -> Side {
+  reading = place.speed + place.grip + place.reaction
+  if reading < @fits_from { return :too_low }
+  if reading > @fits_from + @leeway { :too_high } else { :within }
+}
+
+fn World.sample(self, place: Point, attempts: Attempts) -> Sample {
+  hang_count = @hangs.count(((speed, grip, reaction)) => point(speed, grip, reaction) == place)
+  if hang_count >= attempts {
+    return Sample { point: place, retries: attempts - 1, outcome: :hung }
+  }
+
+  is_crash = @crashes.any(((speed, grip, reaction)) => point(speed, grip, reaction) == place)
+  outcome = if is_crash { Outcome.failed("it crashed") } else { answer([@side_at(place)]) }
+  Sample { point: place, retries: hang_count, outcome }
+}
+
+fn sweep(world: World, grid: Grid, budget: Size, attempts: Attempts) -> Plan {
+  var plan = Plan.new(grid, budget, attempts)
+  while plan.next_batch() is some(batch) {
+    plan.record(batch.points.map(place => world.sample(place, batch.attempts)))
+  }
+
+  plan
+}
+
+// A slow model with no batches. It runs one point at a time, until it has no runs left.
+fn one_at_a_time(world: World, grid: Grid, budget: Size, attempts: Attempts) -> List<Sample> {
+  var made = List<Sample>(), runs_left: Int = budget
+  loop {
+    known = made.size
+    largest_first = survey(grid, made).sorted_by(region => {
+      Cell { speed, grip, reaction } = region.cell
+      speed.low - speed.high + grip.low - grip.high + reaction.low - reaction.high
+    })
+
+    for place in largest_first.flat_map(region => region.wanted) {
+      if runs_left == 0 or made.any(sample => sample.point == place) { continue }
+      sample = world.sample(place, min(attempts, runs_left))
+      runs_left -= sample.retries + 1
+      made.push(sample)
+    }
+
+    if made.size == known { return made }
+  }
+}
+
+fn speeds(plan: Plan) -> List<Size> { plan.samples().map(sample => sample.point.speed) }
+
+test "the coarse grid comes first, and then only where the results change" {
+  plan = sweep(World { fits_from: 3, leeway: 0 }, grid_to(point(24), 8), 100, 3)
+  expect speeds(plan) == [0, 8, 16, 24, 4, 2, 3]
+}
+
+test "retries come out of the budget, ahead of new points" {
+  world = World { fits_from: 3, leeway: 0, hangs: [(0, 0, 0), (0, 0, 0)] }
+  plan = sweep(world, grid_to(point(24), 8), 7, 3)
+  expect speeds(plan) == [0, 8, 16, 24, 4] and plan.spent == 7
+  expect plan.regions().map(region => region.verdict)
+    == [:unfinished, :ruled_out, :ruled_out, :ruled_out]
+}
+
+test "batches make the same runs as a sweep that makes one at a time" (
+  world: World,
+  last: (Small, Small, Small),
+  step: Spacing,
+  budget: Budget,
+  attempts: FewAttempts,
+) {
+  grid = grid_to(point(last.0, last.1, last.2), step)
+  plan = sweep(world, grid, budget, attempts)
+  expect plan.samples() == one_at_a_time(world, grid, budget, attempts)
+  expect plan.spent <= budget
+  expect plan.spent == budget or plan.regions().all(region => region.verdict is not :unfinished)
+}
+
+test "whatever fails, no scenario that fits is ruled out or left out" (
+  world: World,
+  last: (Small, Small, Small),
+  step: Spacing,
+  budget: Budget,
+) {
+  regions = sweep(world, grid_to(point(last.0, last.1, last.2), step), budget, 2).regions()
+  for speed in 0..=last.0 {
+    for grip in 0..=last.1 {
+      for reaction in 0..=last.2 {
+        place = point(speed, grip, reaction)
+        around = regions.filter(region => region.cell.contains(place))
+        wrong: Verdict = if world.side_at(place) is :within { :ruled_out } else { :matches }
+        expect not around.is_empty() and around.all(region => region.verdict != wrong)
+      }
+    }
+  }
+}
+
+test "a larger budget only adds points" (world: World, step: Spacing, budget: Budget) {
+  grid = grid_to(point(6, 6, 6), step)
+  fewer = sweep(world, grid, budget, 2).sampled.keys()
+  expect sweep(world, grid, budget + 20, 2).sampled.keys().first_items(fewer.size) == fewer
+}
