@@ -20,3 +20,15 @@ pub fn grid_to(last: Point, step: Size) -> Grid {
 pub fn answer(sides: [Side]) -> Outcome {
   :answered(sides.map(side => Reading { written: "0", side }))
 }
+
+// Only the speed varies. The coarse grid has the speeds 40, 60 and 80.
+pub const line_study = """
+  \{
+    "speed": \{"from": 40, "to": 80, "coarse_step": 20, "fine_step": 5},
+    "grip": \{"from": 0.7, "to": 0.7, "coarse_step": 0.1, "fine_step": 0.1},
+    "reaction": \{"from": 1, "to": 1, "coarse_step": 1, "fine_step": 1},
+    "evidence": [\{"name": "skid", "measured": 12, "tolerance": 2.5}],
+    "budget": 20,
+    "timeout_seconds": 30
+  }
+  """
