@@ -3,7 +3,27 @@ import ./evidence { Reading }
 import ./grid { Point }
 
 // How one run ended. Only an answer says anything about the scenario.
-pub type Outcome = answered(List<Reading>) | hung | failed(why: Text) | interrupted
+pub type Outcome =
+  | answered(List<Reading>)
+  | hung
+  | failed(why: Text)
+  | not_started(why: Text)
+  | interrupted
+
+pub fn Outcome.matches(self) -> Bool {
+  self is :answered(readings) and readings.all(reading => reading.side is :within)
+}
+
+// The word for this outcome in the journal and the reports.
+pub fn Outcome.label(self) -> Str {
+  match self {
+    :answered(_) => if @matches() { "matches" } else { "contradicts" }
+    :hung => "hung"
+    :failed(_) => "failed"
+    :not_started(_) => "not_started"
+    :interrupted => "interrupted"
+  }
+}
 
 // A point's runs: `retries` that hung, and then the last one, which ended with `outcome`.
 pub data Sample { point: Point, retries: Size = 0, outcome: Outcome }
@@ -12,9 +32,7 @@ pub fn Sample.run_count(self) -> Int { @retries + 1 }
 
 pub fn Sample.is_answered(self) -> Bool { @outcome is :answered(_) }
 
-pub fn Sample.matches(self) -> Bool {
-  @outcome is :answered(readings) and readings.all(reading => reading.side is :within)
-}
+pub fn Sample.matches(self) -> Bool { @outcome.matches() }
 
 pub fn Sample.contradicts(self) -> Bool { @is_answered() and not @matches() }
 

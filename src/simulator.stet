@@ -1,0 +1,53 @@
+// Launches the outside simulator once, and works out what came of it.
+import exec { any_argument }
+import system
+import ./evidence
+import ./samples { Outcome }
+import ./study { Scenario, Study }
+
+// `output` and `errors` are what the simulator printed, however it ended.
+pub data Run { outcome: Outcome, output: Text, errors: Text }
+
+// Fails if the program is missing or can't be run. It starts nothing.
+pub fn check_exists(program: Setting) { exec.check_exists("{program}") }
+
+pub fn launch(program: Setting, study: Study, scenario: Scenario) -> Run {
+  Scenario { speed, grip, reaction } = scenario
+  result = exec.run(
+    "{program} {any_argument(speed)} {any_argument(grip)} {any_argument(reaction)}",
+    // A simulator may be a script, and killing one that hangs has to kill all that it started.
+    exec.Start { group: :tree(0s) },
+    timeout: study.timeout_seconds,
+    max_output_bytes: study.max_output_bytes,
+  ) catch e {
+    e.result
+  }
+
+  Run {
+    outcome: outcome_of(result, study.evidence),
+    output: result.unchecked_output.utf8_lossy(),
+    errors: result.error.utf8_lossy(),
+  }
+}
+
+// Whatever a run printed, it's an answer only if the run ended cleanly.
+fn outcome_of(result: exec.RunResult, measurements: [evidence.Measurement]) -> Outcome {
+  match result.status {
+    :exited(0) if result.complete => {
+      readings = evidence.compare(measurements, result.unchecked_output) catch e {
+        return :failed(e.why)
+      }
+
+      :answered(readings)
+    }
+    :exited(0) => :failed("it left a process running, so its output may be incomplete")
+    :exited(code) => :failed("it exited with code {code}")
+    :killed(signal) => :failed("it was killed by signal {signal}")
+    :too_large => :failed("it printed more than max_output_bytes")
+    :needs_terminal => :failed("it tried to use the terminal")
+    :timed_out => :hung
+    :canceled | :failed(:canceled) => :interrupted
+    :not_runnable => :not_started("it isn't a program")
+    :failed(cause) => :not_started("{cause}")
+  }
+}
