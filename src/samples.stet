@@ -25,6 +25,16 @@ pub fn Outcome.label(self) -> Str {
   }
 }
 
+// Why the run gave no answer, or none if it gave one.
+pub fn Outcome.why(self) -> Text? {
+  match self {
+    :answered(_) => none
+    :hung => "it didn't finish within timeout_seconds"
+    :failed(why) | :not_started(why) => why
+    :interrupted => "the sweep was stopped"
+  }
+}
+
 // A point's runs: `retries` that hung, and then the last one, which ended with `outcome`.
 pub data Sample { point: Point, retries: Size = 0, outcome: Outcome }
 

@@ -1,0 +1,37 @@
+// A line of JSON for the start and the end of every run, in the order in which they happened. Each
+// is on the disk before the sweep goes on, so the journal survives a kill or a power cut.
+import io
+import json { Json }
+import ./simulator { Run }
+import ./study { Scenario }
+
+data Entry is Json {
+  time: Moment,
+  event: Text,
+  speed: Text,
+  grip: Text,
+  reaction: Text,
+  attempt: Int,
+  why: Text? = none,
+  stdout: Text? = none,
+  stderr: Text? = none,
+}
+
+pub fn note_start(file: Path, scenario: Scenario, attempt: Int) {
+  append(file, entry("start", scenario, attempt))
+}
+
+pub fn note_end(file: Path, scenario: Scenario, attempt: Int, run: Run) {
+  start = entry(run.outcome.label(), scenario, attempt)
+  append(file, Entry { ..start, why: run.outcome.why(), stdout: run.output, stderr: run.errors })
+}
+
+fn entry(event: Str, scenario: Scenario, attempt: Int) -> Entry {
+  Scenario { speed, grip, reaction } = scenario
+  Entry { time: Clock.now(), event, speed, grip, reaction, attempt }
+}
+
+// This also works in a task that's been canceled, since a run that was stopped is still a run.
+fn append(file: Path, line: Entry) {
+  as_cleanup(() => io.append_lines(file, "{json.encode(line)}\n"))
+}

@@ -1,0 +1,96 @@
+import exec { FakeExec, FakeStreams, Script, Scripts }
+import io
+import json
+import system { FakeDisk }
+import ./helpers { line_study }
+
+with Exec, Scripts = FakeExec.new(),
+  Net = FakeStreams.new(),
+  Fs, Disk, FileInfo, FileControl = FakeDisk.new()
+
+const hang = Script { steps: [:sleep(24h)] }
+
+// The skid is a fifth of the speed, so the speeds from 50 to 70 match.
+fn answer_after(delay: Duration, speed: Int) {
+  script = Script { steps: [:sleep(delay), :stdout("\{\"skid\": {speed / 5}}")] }
+  Exec.register("sim", script, ["{speed}"])
+}
+
+fn answer_all() {
+  for speed in 40..=80 by 5 { answer_after(1s, speed) }
+}
+
+fn sweep(jobs: Int, budget: Size = 20) -> (Plan, Ending) {
+  given = Study { ..study.read(line_study), budget }
+  Sweep { study: given, program: "sim", journal_file: "journal", jobs }.run()
+}
+
+// Lists each sample's speed and result, with a + for each retry.
+fn describe(progress: Plan) -> Text {
+  progress.samples()
+    .map(sample => {
+      "{40 + 5 * sample.point.speed}{"+".repeat(sample.retries)} {sample.outcome.label()}"
+    })
+    .join(", ")
+}
+
+fn journal_events(speed: Str) -> List<Text> {
+  var events = List<Text>()
+  for line in io.read_text("journal").lines() {
+    entry = json.parse(line)
+    if entry.at("speed").text() == speed { events.push(entry.at("event").text()) }
+  }
+
+  events
+}
+
+test "simulators run side by side, but no more than the limit" {
+  Exec.register("sim", Script { steps: [:sleep(10s), :stdout(`{"skid": 12}`)] })
+  (jobs, rounds) = each((1, 3), (2, 2), (3, 1))
+  started = Clock.monotonic()
+  _ = sweep(jobs)
+  expect (Clock.monotonic() - started).seconds() / 10 == rounds
+}
+
+test "a hang is retried, and both runs are in the journal" {
+  answer_all()
+  Exec.register_once("sim", hang, ["60"])
+  (progress, ending) = sweep(4)
+  expect describe(progress)
+    == "40 contradicts, 60+ matches, 80 contradicts, 50 matches, 70 matches, 45 contradicts, 75 contradicts"
+  expect ending == :finished and Exec.calls.size == 8
+  expect journal_events("60") == ["start", "hung", "start", "matches"]
+}
+
+test "a point that always hangs is given up on, and a crash isn't retried" {
+  answer_all()
+  Exec.register("sim", hang, ["40"])
+  Exec.register("sim", Script { code: 1 }, ["80"])
+  (progress, _) = sweep(4)
+  expect describe(progress) == "40++ hung, 60 matches, 80 failed" and Exec.calls.size == 5
+  expect progress.regions().all(region => region.verdict is :failed_run)
+}
+
+test "the same points are chosen whatever order the runs finish in" (delays: [u8; 9], jobs: u8) {
+  for at, delay in delays { answer_after(100ms * Int(delay), 40 + 5 * at) }
+  for speed in ["80", "50"] { Exec.register_once("sim", hang, [speed]) }
+  (progress, _) = sweep(Int(jobs) % 4 + 1, budget: 8)
+  expect describe(progress)
+    == "40 contradicts, 60 matches, 80+ contradicts, 50+ matches, 70 matches, 45 contradicts"
+  expect Exec.calls.size == 8
+}
+
+test "a simulator that can't start stops the sweep, and the others with it" {
+  answer_all()
+  Exec.register("sim", Script { runnable: false }, ["60"])
+  (progress, ending) = sweep(2)
+  expect describe(progress) == "40 interrupted, 60 not_started"
+  expect ending == :cannot_start("it isn't a program")
+}
+
+test "a cancel stops the runs under way, and records them" {
+  answer_all()
+  (progress, ending) = tasks.cancel_when(() => sweep(2), () => { _ = tasks.sleep(500ms) })
+  expect describe(progress) == "40 interrupted, 60 interrupted" and ending == :interrupted
+  expect journal_events("60") == ["start", "interrupted"] and journal_events("80").is_empty()
+}
