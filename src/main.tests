@@ -1,0 +1,109 @@
+// These tests run the real main on a simulated machine.
+import exec { Script }
+import tasks
+import server/scenarios { CommandResult, read_file, run_command, write_file }
+import ./helpers { line_study }
+
+const command = "study.json --simulator sim --out out"
+
+with scenarios
+
+// The skid is a fifth of the speed, so the speeds from 50 to 70 match.
+fn with_simulator(scene: fn()) {
+  scenarios.run(main, autostart: false, files: [("study.json", line_study)], () => {
+    for speed in 40..=80 by 5 {
+      script = Script { steps: [:sleep(1s), :stdout("\{\"skid\": {speed / 5}}")] }
+      Exec.register("sim", script, ["{speed}"])
+    }
+
+    scene()
+  })
+}
+
+fn rows_of(name: Str) -> List<Text> {
+  text = read_file("out/{name}") else panic("{name} is missing")
+  text.lines()[1..].map(line => copy line)
+}
+
+test "a sweep writes its matches, its regions and all its runs" {
+  with_simulator(() => {
+    Exec.register_once("sim", Script { steps: [:sleep(24h)] }, ["60"])
+    Exec.register("sim", Script { code: 9 }, ["75"])
+    result = run_command(command)
+    expect result.exit_code == 0 and result.stderr == ""
+    expect read_file("out/summary.txt") == result.stdout
+      and read_file("out/study.json") == line_study
+    expect rows_of("matches.csv") == ["3,60,0.7,1,12", "5,50,0.7,1,10", "6,70,0.7,1,14"]
+    expect rows_of("resolved.csv") == [
+      "40,45,0.7,0.7,1,1,ruled_out",
+      "50,60,0.7,0.7,1,1,matches",
+      "60,70,0.7,0.7,1,1,matches",
+    ]
+    expect rows_of("unresolved.csv") == [
+      "45,50,0.7,0.7,1,1,boundary",
+      "70,75,0.7,0.7,1,1,failed_run",
+      "75,80,0.7,0.7,1,1,failed_run",
+    ]
+    expect rows_of("runs.csv").size == 8 and Exec.calls.size == 8
+  })
+}
+
+test "a mistake in the input is refused before anything is run or written" {
+  with_simulator(() => {
+    Exec.only_scripts = true
+    write_file("small.json", line_study.replace(`"budget": 20`, `"budget": 2`))
+    (arguments, message): (Str, Str) = each(
+      (
+        "small.json --simulator sim",
+        "small.json: the coarse grid needs 3 runs, but the budget is 2",
+      ),
+      ("lost.json --simulator sim", `"lost.json": no such file or folder`),
+      ("study.json --simulator lost", "can't run lost: no such file or folder"),
+    )
+    expect run_command("{arguments} --out out")
+      == CommandResult { exit_code: 2, stderr: "sweep: {message}\n" }
+    expect Exec.calls.is_empty() and read_file("out/study.json") is none
+  })
+}
+
+test "an earlier sweep's folder is left alone" {
+  with_simulator(() => {
+    write_file("out/runs.csv", "earlier")
+    expect run_command(command)
+      == CommandResult { exit_code: 2, stderr: "sweep: out isn't empty\n" }
+    expect read_file("out/runs.csv") == "earlier"
+  })
+}
+
+test "of two sweeps that start into one folder, only one runs" {
+  with_simulator(() => {
+    results = simulate(only: [], () => tasks.map_index(2, _ => run_command(command)))
+    expect results.map(result => result.exit_code).sorted() == [0, 2] and Exec.calls.size == 7
+  })
+}
+
+test "a simulator that stops starting leaves reports that say so" {
+  with_simulator(() => {
+    Exec.register("sim", Script { runnable: false }, ["45"])
+    result = run_command(command)
+    expect result.exit_code == 1 and result.stdout.starts_with("Incomplete: the simulator couldn't")
+    expect rows_of("matches.csv").size == 3
+  })
+}
+
+test "whatever fails, every launch is on the record and no match is ruled out" {
+  with_simulator(() => {
+    _ = simulate(() => run_command(command))
+    journal = read_file("out/journal.jsonl") else ""
+    for call in Exec.calls {
+      expect journal.contains(`"event":"start","speed":"` + call[1])
+    }
+
+    if read_file("out/summary.txt") is none { return }
+
+    expect Exec.calls.size <= rows_of("runs.csv").size <= 20
+    for row in rows_of("resolved.csv").filter(row => row.ends_with("ruled_out")) {
+      expect row.starts_with("40,45,") or row.starts_with("75,80,")
+    }
+  })
+}
