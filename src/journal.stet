@@ -2,6 +2,7 @@
 // is on the disk before the sweep goes on, so the journal survives a kill or a power cut.
 import io
 import json { Json }
+import tasks
 import ./simulator { Run }
 import ./study { Scenario }
 
@@ -33,5 +34,5 @@ fn entry(event: Str, scenario: Scenario, attempt: Int) -> Entry {
 
 // This also works in a task that's been canceled, since a run that was stopped is still a run.
 fn append(file: Path, line: Entry) {
-  as_cleanup(() => io.append_lines(file, "{json.encode(line)}\n"))
+  tasks.uncanceled(forever, () => io.append_lines(file, "{json.encode(line)}\n"))
 }

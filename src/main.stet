@@ -1,7 +1,9 @@
 // sweep STUDY --simulator PROGRAM --out FOLDER [--jobs N]
 import cli
 import io
+import sockets
 import system
+import tasks
 import ./simulator
 import ./study { Study }
 import ./summary
@@ -25,6 +27,9 @@ Options is cli.Cli {
 }
 
 type Jobs = Int where it >= 1
+
+// How long there is after a signal to stop the simulators and save the reports.
+const time_to_stop = 2m
 
 // The sweep can't begin, and nothing has been run.
 data Refused { why: Text }
@@ -63,7 +68,9 @@ fn save_reports(out: Path, given: Study, progress: Plan, ending: Ending) -> Text
 
 fn sweep_and_report(work: Sweep, out: Path) -> u8 {
   (progress, ending) = work.run()
-  io.write_stdout(save_reports(out, work.study, progress, ending))
+
+  // A signal cancels this task, and the runs that were made by then still have to be reported.
+  tasks.uncanceled(forever, () => io.write_stdout(save_reports(out, work.study, progress, ending)))
   if ending is :finished { 0 } else { 1 }
 }
 
@@ -80,5 +87,10 @@ fn main() -> u8 {
     }
   }
 
-  sweep_and_report(work, options.out.path()) catch e { report_error(1, "{e}") }
+  (exit_code, received) = sockets.until_signal([:int, :term, :hup], time_to_stop, () => {
+    sweep_and_report(work, options.out.path()) catch e { report_error(1, "{e}") }
+  })
+
+  if received is some(signal) { Signals.exit_with_signal(signal) }
+  exit_code
 }

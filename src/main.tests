@@ -1,7 +1,7 @@
 // These tests run the real main on a simulated machine.
 import exec { Script }
 import tasks
-import server/scenarios { CommandResult, read_file, run_command, write_file }
+import server/scenarios { CommandResult, read_file, run_command, start_command, write_file }
 import ./helpers { line_study }
 
 const command = "study.json --simulator sim --out out"
@@ -105,5 +105,21 @@ test "whatever fails, every launch is on the record and no match is ruled out" {
     for row in rows_of("resolved.csv").filter(row => row.ends_with("ruled_out")) {
       expect row.starts_with("40,45,") or row.starts_with("75,80,")
     }
+  })
+}
+
+test "a signal stops the simulators, and the runs so far are reported" {
+  with_simulator(() => {
+    Exec.register("sim", Script { steps: [:sleep(24h)], ignores_signals: true }, ["50"])
+    process = start_command(command)
+    _ = tasks.sleep(10s)
+    process.signal(:term)
+    expect process.wait_for_exit(1m) == 143
+    expect rows_of("runs.csv")[3..]
+      == ["4,50,0.7,1,1,interrupted,the sweep was stopped,", "5,70,0.7,1,1,matches,,14"]
+    expect rows_of("resolved.csv") == ["60,70,0.7,0.7,1,1,matches"]
+    expect (read_file("out/summary.txt") else "").starts_with(
+      "Incomplete: the sweep was interrupted"
+    )
   })
 }
