@@ -4,11 +4,11 @@ import io
 import sockets
 import system
 import tasks
+import ./plan { Plan }
 import ./simulator
 import ./study { Study }
 import ./summary
 import ./sweep { Ending, Sweep }
-import ./plan { Plan }
 import ./tables
 
 // Finds the speeds, grips and reaction times at which a simulated crash fits the evidence.
@@ -87,8 +87,9 @@ fn main() -> u8 {
     }
   }
 
+  out = options.out.path()
   (exit_code, received) = sockets.until_signal([:int, :term, :hup], time_to_stop, () => {
-    sweep_and_report(work, options.out.path()) catch e { report_error(1, "{e}") }
+    sweep_and_report(work, out) catch e { report_error(1, "{e}") }
   })
 
   if received is some(signal) { Signals.exit_with_signal(signal) }

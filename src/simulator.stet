@@ -40,7 +40,7 @@ fn outcome_of(result: exec.RunResult, measurements: [evidence.Measurement]) -> O
 
       :answered(readings)
     }
-    :exited(0) => :failed("it left a process running, so its output may be incomplete")
+    :exited(0) => :failed("it left a process running")
     :exited(code) => :failed("it exited with code {code}")
     :killed(signal) => :failed("it was killed by signal {signal}")
     :too_large => :failed("it printed more than max_output_bytes")
