@@ -1,0 +1,73 @@
+#!/usr/bin/env python3
+"""Sweeps the example, and checks it against the crash worked out at every point of the fine grid."""
+import csv
+import itertools
+import json
+import os
+import subprocess
+from decimal import Decimal
+from pathlib import Path
+
+EXAMPLE = Path(__file__).resolve().parent.parent / "example"
+STUDY = json.loads((EXAMPLE / "study.json").read_text(), parse_float=Decimal)
+AXES = ["speed", "grip", "reaction"]
+
+
+def sweep(out, jobs):
+    simulator = ["--simulator", EXAMPLE / "simulator"]
+    command = [os.environ["PROGRAM"], EXAMPLE / "study.json", *simulator, "--out", out, "-j", jobs]
+    subprocess.run(command, check=True, stdout=subprocess.DEVNULL)
+
+
+def rows(name):
+    with open(f"many/{name}.csv", newline="") as file:
+        return list(csv.DictReader(file))
+
+
+def point_of(row):
+    return tuple(Decimal(row[axis]) for axis in AXES)
+
+
+def points_between(bounds):
+    """Lists the fine grid's points, given the low and high value on each axis."""
+    lines = []
+    for axis, (low, high) in zip(AXES, bounds):
+        low, high, step = Decimal(low), Decimal(high), STUDY[axis]["fine_step"]
+        lines.append([low + step * i for i in range(int((high - low) / step) + 1)])
+    return set(itertools.product(*lines))
+
+
+def fits(point):
+    kmh, grip, reaction = map(float, point)
+    speed, braking = kmh / 3.6, 2 * grip * 9.81
+    unbraked = min(speed * reaction, 40)
+    free_skid = speed * speed / braking
+    skid = min(free_skid, 40 - unbraked)
+    simulated = {"skid_m": skid, "rest_m": unbraked + skid + (free_skid - skid) / 4}
+    return all(
+        abs(Decimal(f"{simulated[each['name']]:.3f}") - each["measured"]) <= each["tolerance"]
+        for each in STUDY["evidence"]
+    )
+
+
+sweep("one", "1")
+sweep("many", "16")
+for name in ["runs.csv", "matches.csv", "resolved.csv", "unresolved.csv", "summary.txt"]:
+    assert Path("one", name).read_bytes() == Path("many", name).read_bytes(), f"{name} differs"
+
+runs = rows("runs")
+assert len({point_of(run) for run in runs}) == len(runs), "a point was run twice"
+assert all((run["result"] == "matches") == fits(point_of(run)) for run in runs)
+assert {point_of(row) for row in rows("matches")} == {point_of(run) for run in runs if fits(point_of(run))}
+
+everywhere = points_between((STUDY[axis]["from"], STUDY[axis]["to"]) for axis in AXES)
+fitting = set(filter(fits, everywhere))
+assert fitting and len(runs) < len(everywhere) / 5
+
+covered = set()
+for region in rows("resolved") + rows("unresolved"):
+    inside = points_between((region[f"{axis}_from"], region[f"{axis}_to"]) for axis in AXES)
+    covered |= inside
+    assert region["verdict"] != "ruled_out" or not inside & fitting, region
+    assert region["verdict"] != "matches" or inside <= fitting, region
+assert covered == everywhere
