@@ -18,6 +18,28 @@ pub const fine = Steps { speed: 1, grip: 1, reaction: 1 }
 // The last coarse cell along an axis is narrower if the step doesn't divide the range.
 pub data Grid { whole: Cell, coarse: Steps }
 
+pub spec fn is_inside(point: Point, cell: Cell) -> Bool {
+  cell.speed.low <= point.speed <= cell.speed.high
+    and cell.grip.low <= point.grip <= cell.grip.high
+    and cell.reaction.low <= point.reaction <= cell.reaction.high
+}
+
+pub spec fn is_corner(point: Point, cell: Cell) -> Bool {
+  (point.speed == cell.speed.low or point.speed == cell.speed.high)
+    and (point.grip == cell.grip.low or point.grip == cell.grip.high)
+    and (point.reaction == cell.reaction.low or point.reaction == cell.reaction.high)
+}
+
+pub spec fn is_part_of(part: Cell, cell: Cell) -> Bool {
+  is_subspan(part.speed, cell.speed)
+    and is_subspan(part.grip, cell.grip)
+    and is_subspan(part.reaction, cell.reaction)
+}
+
+spec fn is_subspan(part: Span, span: Span) -> Bool {
+  span.low <= part.low and part.high <= span.high
+}
+
 pub fn Span.width(self) -> Size { @high - @low }
 
 pub fn Span.contains(self, position: Int) -> Bool { @low <= position <= @high }
@@ -28,6 +50,11 @@ fn Span.ends(self) -> List<Size> {
 
 // Cuts the span at the grid line that's nearest below its middle, unless no line crosses it.
 fn Span.split(self, step: Step) -> List<Span> {
+  claim every part in result { is_subspan(part, self) }
+  claim every position in @low..=@high {
+    any part in result { part.low <= position <= part.high }
+  }
+
   if @width() <= step { return [self] }
   middle = @low + @width().ceil_div(step) / 2 * step
   [Span { low: @low, high: middle }, Span { low: middle, high: @high }]
@@ -39,6 +66,8 @@ pub fn Cell.contains(self, point: Point) -> Bool {
 }
 
 pub fn Cell.corners(self) -> List<Point> {
+  claim every point: Point { result.has(point) == is_corner(point, self) }
+
   var corners = List<Point>()
   for speed in @speed.ends() {
     for grip in @grip.ends() {
@@ -55,6 +84,13 @@ pub fn Cell.can_split(self, steps: Steps) -> Bool {
 
 // Halves the cell along every axis on which it's wider than one step.
 pub fn Cell.split(self, steps: Steps) -> List<Cell> {
+  claim every part in result { is_part_of(part, self) }
+  claim every point: Point {
+    if is_inside(point, self) {
+      any part in result { is_inside(point, part) }
+    }
+  }
+
   var parts = List<Cell>()
   for speed in @speed.split(steps.speed) {
     for grip in @grip.split(steps.grip) {

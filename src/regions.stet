@@ -2,7 +2,7 @@
 //
 // The regions follow from the samples alone. Nothing remembers which cells were split earlier, so
 // nothing can depend on the order in which the samples came.
-import ./grid { Cell, Grid, Point, Steps, fine }
+import ./grid { Cell, Grid, Point, Steps, fine, is_corner, is_inside, is_part_of }
 import ./samples { Sample, disagree }
 
 pub table Verdict | is_resolved: Bool {
@@ -16,13 +16,65 @@ pub table Verdict | is_resolved: Bool {
 // `wanted` has the points that have to be run before more can be said about the region.
 pub data Region { cell: Cell, verdict: Verdict, wanted: List<Point> = [] }
 
+spec fn has_miss(sample: Sample) -> Bool {
+  sample.outcome is :answered(readings) and any reading in readings { reading.side is not :within }
+}
+
+spec fn has_full_fit(sample: Sample) -> Bool {
+  sample.outcome is :answered(readings) and every reading in readings { reading.side is :within }
+}
+
+// Whether a sample bears out the verdict of a region that contains it. One with no answer bears out
+// neither a match nor a ruling out.
+spec fn supports(sample: Sample, verdict: Verdict) -> Bool {
+  match verdict {
+    :ruled_out => has_miss(sample)
+    :matches => has_full_fit(sample)
+    :boundary | :failed_run | :unfinished => true
+  }
+}
+
+// Every sample in the region or on its border supports its verdict.
+spec fn is_supported(region: Region, samples: [Sample]) -> Bool {
+  every sample in samples {
+    if is_inside(sample.point, region.cell) { supports(sample, region.verdict) }
+  }
+}
+
+// The region has a verdict only if all of its corners have been run.
+spec fn is_sampled(region: Region, samples: [Sample]) -> Bool {
+  region.verdict is :unfinished or every point: Point {
+    if is_corner(point, region.cell) {
+      any sample in samples { sample.point == point }
+    }
+  }
+}
+
+spec fn covers(regions: [Region], cell: Cell) -> Bool {
+  every point: Point {
+    if is_inside(point, cell) {
+      any region in regions { is_inside(point, region.cell) }
+    }
+  }
+}
+
 pub fn survey(grid: Grid, samples: [Sample]) -> List<Region> {
+  claim every region in result {
+    is_supported(region, samples) and is_sampled(region, samples)
+  }
+
+  claim covers(result, grid.whole)
+
   survey_cell(grid.whole, grid.coarse, samples)
 }
 
 // A cell is judged by every sample that it contains, and not just by its corners. A neighbor that's
 // subdivided puts samples on the face between them, and those may show what the corners missed.
 fn survey_cell(cell: Cell, coarse: Steps, nearby: [Sample]) -> List<Region> {
+  claim every region in result { is_part_of(region.cell, cell) }
+  claim every region in result { is_supported(region, nearby) and is_sampled(region, nearby) }
+  claim covers(result, cell)
+
   samples = nearby.filter(sample => cell.contains(sample.point))
   if cell.can_split(coarse) { return survey_parts(cell.split(coarse), coarse, samples) }
 
@@ -41,6 +93,16 @@ fn survey_cell(cell: Cell, coarse: Steps, nearby: [Sample]) -> List<Region> {
 }
 
 fn survey_parts(parts: [Cell], coarse: Steps, samples: [Sample]) -> List<Region> {
+  claim every region in result {
+    any part in parts { is_part_of(region.cell, part) }
+  }
+
+  claim every region in result {
+    is_supported(region, samples) and is_sampled(region, samples)
+  }
+
+  claim every part in parts { covers(result, part) }
+
   var regions = List<Region>()
   for part in parts { regions.append(survey_cell(part, coarse, samples)) }
 
@@ -49,6 +111,8 @@ fn survey_parts(parts: [Cell], coarse: Steps, samples: [Sample]) -> List<Region>
 
 // Judges a cell whose corners have all been run, and which won't be split.
 fn judge(samples: [Sample]) -> Verdict {
+  claim every sample in samples { supports(sample, result) }
+
   if not samples.all(sample => sample.is_answered()) { return :failed_run }
   if samples.all(sample => sample.matches()) { return :matches }
   if disagree(samples) { :boundary } else { :ruled_out }
