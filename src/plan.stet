@@ -14,14 +14,17 @@ pub data Batch { points: List<Point>, attempts: Attempts }
 
 pub type Plan {
   grid: Grid,
-  budget: Size,
+  pub readonly budget: Size,
   attempts: Attempts,
   pub readonly spent: Size = 0,
   // In the order in which they were chosen.
-  sampled: Map<Point, Sample> = Map(),
+  pub readonly sampled: Map<Point, Sample> = Map(),
   // The points that the latest survey asked for, and that haven't been run yet.
   waiting: Set<Point> = Set(),
 }
+  claim @spent <= @budget
+  claim every point, sample in @sampled { sample.point == point }
+  claim every point in @waiting { not @sampled.has(point) }
 
 pub fn Plan.new(grid: Grid, budget: Size, attempts: Attempts) -> Plan {
   Plan { grid, budget, attempts }
@@ -33,6 +36,16 @@ pub fn Plan.regions(self) -> List<Region> { survey(@grid, @samples()) }
 
 // Returns none when the budget is spent, or there's nothing left to refine.
 pub fn Plan.next_batch(edit self) -> Batch? {
+  // Even if every run in the batch hangs, the budget covers it.
+  claim if result is some(batch) { @spent + batch.points.size * batch.attempts <= @budget }
+
+  // No point is handed out twice, though several cells may want it.
+  claim if result is some(batch) {
+    every at, point in batch.points {
+      not @sampled.has(point) and every earlier in 0..at { batch.points[earlier] != point }
+    }
+  }
+
   runs_left = @budget - @spent
   if runs_left == 0 { return none }
   if @waiting.is_empty() { @waiting = wanted_points(@regions()) }
@@ -44,6 +57,11 @@ pub fn Plan.next_batch(edit self) -> Batch? {
 
 // Takes the samples of the latest batch, in the batch's order.
 pub fn Plan.record(edit self, samples: [Sample]) {
+  proved require @spent + samples.sum(sample => sample.retries + 1) <= @budget
+  claim @spent == old @spent + samples.sum(sample => sample.retries + 1)
+  claim every sample in samples { @sampled.has(sample.point) }
+  claim every point, _ in old @sampled { @sampled.has(point) }
+
   for sample in samples {
     @sampled[sample.point] = sample
     @spent += sample.run_count()

@@ -50,6 +50,12 @@ spec fn is_sampled(region: Region, samples: [Sample]) -> Bool {
   }
 }
 
+spec fn wants_only_new_points(region: Region, samples: [Sample]) -> Bool {
+  every point in region.wanted {
+    is_inside(point, region.cell) and every sample in samples { sample.point != point }
+  }
+}
+
 spec fn covers(regions: [Region], cell: Cell) -> Bool {
   every point: Point {
     if is_inside(point, cell) {
@@ -63,6 +69,7 @@ pub fn survey(grid: Grid, samples: [Sample]) -> List<Region> {
     is_supported(region, samples) and is_sampled(region, samples)
   }
 
+  claim every region in result { wants_only_new_points(region, samples) }
   claim covers(result, grid.whole)
 
   survey_cell(grid.whole, grid.coarse, samples)
@@ -73,6 +80,7 @@ pub fn survey(grid: Grid, samples: [Sample]) -> List<Region> {
 fn survey_cell(cell: Cell, coarse: Steps, nearby: [Sample]) -> List<Region> {
   claim every region in result { is_part_of(region.cell, cell) }
   claim every region in result { is_supported(region, nearby) and is_sampled(region, nearby) }
+  claim every region in result { wants_only_new_points(region, nearby) }
   claim covers(result, cell)
 
   samples = nearby.filter(sample => cell.contains(sample.point))
@@ -101,6 +109,7 @@ fn survey_parts(parts: [Cell], coarse: Steps, samples: [Sample]) -> List<Region>
     is_supported(region, samples) and is_sampled(region, samples)
   }
 
+  claim every region in result { wants_only_new_points(region, samples) }
   claim every part in parts { covers(result, part) }
 
   var regions = List<Region>()
