@@ -19,6 +19,8 @@ data Entry is Json {
 }
 
 pub fn note_start(file: Path, scenario: Scenario, attempt: Int) {
+  claim if succeeds { io.append_lines returned _ }
+
   append(file, entry("start", scenario, attempt))
 }
 

@@ -11,6 +11,11 @@ import ./summary
 import ./sweep { Ending, Sweep }
 import ./tables
 
+// No simulator is started in any other way, so none escapes the journal or the budget.
+claim never uses programs except [simulator.launch, simulator.check_exists]
+claim never uses simulator.launch except [sweep.Sweep.run_once]
+claim never uses sweep.Sweep.run_once except [sweep.Sweep.run]
+
 // Finds the speeds, grips and reaction times at which a simulated crash fits the evidence.
 data Options {
   study: cli.File,

@@ -12,6 +12,8 @@ pub data Run { outcome: Outcome, output: Text, errors: Text }
 pub fn check_exists(program: Setting) { exec.check_exists("{program}") }
 
 pub fn launch(program: Setting, study: Study, scenario: Scenario) -> Run {
+  claim exec.run.calls.size == 1
+
   Scenario { speed, grip, reaction } = scenario
   result = exec.run(
     "{program} {any_argument(speed)} {any_argument(grip)} {any_argument(reaction)}",
@@ -31,10 +33,13 @@ pub fn launch(program: Setting, study: Study, scenario: Scenario) -> Run {
 }
 
 // Whatever a run printed, it's an answer only if the run ended cleanly.
-fn outcome_of(result: exec.RunResult, measurements: [evidence.Measurement]) -> Outcome {
-  match result.status {
-    :exited(0) if result.complete => {
-      readings = evidence.compare(measurements, result.unchecked_output) catch e {
+fn outcome_of(ran: exec.RunResult, measurements: [evidence.Measurement]) -> Outcome {
+  claim if result is :answered(_) { ran.status is :exited(0) and ran.complete }
+  claim (result is :hung) == (ran.status is :timed_out)
+
+  match ran.status {
+    :exited(0) if ran.complete => {
+      readings = evidence.compare(measurements, ran.unchecked_output) catch e {
         return :failed(e.why)
       }
 
