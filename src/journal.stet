@@ -18,15 +18,20 @@ data Entry is Json {
   stderr: Text? = none,
 }
 
-pub fn note_start(file: Path, scenario: Scenario, attempt: Int) {
-  claim if succeeds { io.append_lines returned _ }
+// The file stays open, so that running out of descriptors can't keep a run off the record.
+pub type Journal { file: io.File }
 
-  append(file, entry("start", scenario, attempt))
+pub fn Journal.create(path: Path) -> Journal { Journal { file: io.open_to_write(path) } }
+
+pub fn Journal.note_start(self, scenario: Scenario, attempt: Int) {
+  claim if succeeds { io.File.add returned _ and io.File.sync returned _ }
+
+  @append(entry("start", scenario, attempt))
 }
 
-pub fn note_end(file: Path, scenario: Scenario, attempt: Int, run: Run) {
+pub fn Journal.note_end(self, scenario: Scenario, attempt: Int, run: Run) {
   start = entry(run.outcome.label(), scenario, attempt)
-  append(file, Entry { ..start, why: run.outcome.why(), stdout: run.output, stderr: run.errors })
+  @append(Entry { ..start, why: run.outcome.why(), stdout: run.output, stderr: run.errors })
 }
 
 fn entry(event: Str, scenario: Scenario, attempt: Int) -> Entry {
@@ -35,6 +40,9 @@ fn entry(event: Str, scenario: Scenario, attempt: Int) -> Entry {
 }
 
 // This also works in a task that's been canceled, since a run that was stopped is still a run.
-fn append(file: Path, line: Entry) {
-  tasks.uncanceled(forever, () => io.append_lines(file, "{json.encode(line)}\n"))
+fn Journal.append(self, line: Entry) {
+  tasks.uncanceled(forever, () => {
+    @file.add("{json.encode(line)}\n")
+    @file.sync()
+  })
 }

@@ -4,6 +4,7 @@ import io
 import sockets
 import system
 import tasks
+import ./journal { Journal }
 import ./plan { Plan }
 import ./simulator
 import ./study { Study }
@@ -53,7 +54,12 @@ fn prepare(options: Options) -> Sweep {
   io.make_folders(out)
   if not io.list_names(out).is_empty() { fail Refused { why: "{options.out.text()} isn't empty" } }
   io.save_new("{out}/study.json", source)
-  Sweep { study: given, program, journal_file: "{out}/journal.jsonl", jobs: options.jobs }
+  Sweep {
+    study: given,
+    program,
+    journal: Journal.create("{out}/journal.jsonl"),
+    jobs: options.jobs,
+  }
 }
 
 // Returns the summary. That's saved last, so a folder that has one has all the other reports.

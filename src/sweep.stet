@@ -2,13 +2,13 @@
 import system
 import tasks
 import ./grid { Point }
-import ./journal
+import ./journal { Journal }
 import ./plan { Attempts, Batch, Plan }
 import ./samples { Outcome, Sample }
 import ./simulator
 import ./study { Scenario, Study }
 
-pub data Sweep { study: Study, program: Setting, journal_file: Path, jobs: Int }
+pub data Sweep { study: Study, program: Setting, journal: Journal, jobs: Int }
 
 pub type Ending = finished | interrupted | cannot_start(why: Text)
 
@@ -81,11 +81,11 @@ fn Sweep.run_point(self, point: Point, attempts: Attempts) -> Sample {
 
 fn Sweep.run_once(self, scenario: Scenario, attempt: Int) -> Outcome {
   claim before simulator.launch(_, _, launched) {
-    journal.note_start(scenario: launched) returned _
+    Journal.note_start(scenario: launched) returned _
   }
 
-  journal.note_start(@journal_file, scenario, attempt)
+  @journal.note_start(scenario, attempt)
   run = simulator.launch(@program, @study, scenario)
-  journal.note_end(@journal_file, scenario, attempt, run)
+  @journal.note_end(scenario, attempt, run)
   run.outcome
 }

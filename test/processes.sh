@@ -79,3 +79,13 @@ expect_equal "$(cut -d, -f2,6 TERM/runs.csv)" "speed,result
 stop_with KILL 137
 expect_equal "$(grep -c '"event":"start"' KILL/journal.jsonl)" 2
 [ ! -e KILL/summary.txt ]
+
+# A machine that can't start any more simulators stops the sweep, and the reports are still saved.
+sed 's/"to": 6/"to": 200/; s/"budget": 20/"budget": 400/' patient.json > wide.json
+printf '#!/bin/sh\nexec sleep 40\n' > sleeper
+chmod +x sleeper
+code=0
+(ulimit -n 128; "$PROGRAM" wide.json --simulator ./sleeper --out crowded -j 200 > log 2>&1) || code=$?
+expect_equal "$code" 1
+expect_equal "$(tail -n +2 crowded/runs.csv | cut -d, -f6 | sort -u)" "interrupted
+not_started"
