@@ -20,3 +20,19 @@
 5. The simulator is never launched more often than the budget allows.
 6. Given the same answers and budget, the same points are chosen, whatever order the runs finish in.
 7. Every run is on the record for the other side, including those that hung, failed or were stopped.
+
+## Other rules
+- A cell is judged by all the samples on its border as well as its corners. A neighbor's sample can
+  reopen it, and a failed one leaves it unresolved.
+- A cell is halved along every axis that's wider than its fine step. If the coarse step doesn't divide
+  a range, the last coarse cell is narrower.
+- Refining goes round by round, and within a round the largest cells come first, then roughly the
+  lowest speeds. So a larger budget only adds points to those of a smaller one.
+- Runs are made in batches, and a point that hangs holds up the next batch. Each point's retries are
+  set aside in advance, so near the end of the budget fewer than `--jobs` may run at once.
+- A run that crashes, prints no usable answer or leaves a process running isn't retried.
+- If the simulator can't be started, as when `--jobs` is more than the machine allows, the sweep stops
+  and reports. Carrying on would make the results depend on the machine.
+- If the journal can't be written, the sweep stops with no reports.
+- A range can't be negative, and a study with an unknown field is refused.
+- A sweep that was stopped can't be resumed. It's run again, into a new folder.
