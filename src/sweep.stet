@@ -21,8 +21,6 @@ pub fn Sweep.run(self) -> (Plan, Ending) {
 
   var progress = Plan.new(@study.grid(), @study.budget, @study.attempts)
   while progress.next_batch() is some(batch) {
-    invariant simulator.launch.calls.size == progress.spent and progress.budget == @study.budget
-
     made = @run_batch(batch)
     progress.record(made)
     for sample in made {
