@@ -30,7 +30,8 @@
   lowest speeds. So a larger budget only adds points to those of a smaller one.
 - Runs are made in batches, and a point that hangs holds up the next batch. Each point's retries are
   set aside in advance, so near the end of the budget fewer than `--jobs` may run at once.
-- A run that crashes, prints no usable answer or leaves a process running isn't retried.
+- A run that crashes, prints no usable answer or leaves a process running for over a second has
+  failed, and isn't retried.
 - If the simulator can't be started, as when `--jobs` is more than the machine allows, the sweep stops
   and reports. Carrying on would make the results depend on the machine.
 - If the journal can't be written, the sweep stops with no reports.

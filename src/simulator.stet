@@ -17,8 +17,9 @@ pub fn launch(program: Setting, study: Study, scenario: Scenario) -> Run {
   Scenario { speed, grip, reaction } = scenario
   result = exec.run(
     "{program} {any_argument(speed)} {any_argument(grip)} {any_argument(reaction)}",
-    // A simulator may be a script, and killing one that hangs has to kill all that it started.
-    exec.Start { group: :tree(0s) },
+    // A simulator may be a script, and killing one that hangs has to kill all that it started. Its
+    // helpers get a second to exit after it, so that a clean run doesn't fail by losing a race.
+    exec.Start { group: :tree(1s) },
     timeout: study.timeout_seconds,
     max_output_bytes: study.max_output_bytes,
   ) catch e {

@@ -22,6 +22,7 @@ case $1 in
   3) echo '{"skid": 99}'; kill -KILL $$ ;;
   4) linger ;;
   5) printf '\377' >&2; exec yes ;;
+  6) sleep 0.05 & ;;
 esac
 echo '{"skid": 12}'
 END
