@@ -34,6 +34,7 @@
   failed, and isn't retried.
 - If the simulator can't be started, as when `--jobs` is more than the machine allows, the sweep stops
   and reports. Carrying on would make the results depend on the machine.
-- If the journal can't be written, the sweep stops with no reports.
+- If the journal can't be written, the sweep stops with no reports. A line that was cut short stays
+  in the journal, and the next one begins on a line of its own.
 - A range can't be negative, and a study with an unknown field is refused.
 - A sweep that was stopped can't be resumed. It's run again, into a new folder.

@@ -42,7 +42,15 @@ fn entry(event: Str, scenario: Scenario, attempt: Int) -> Entry {
 // This also works in a task that's been canceled, since a run that was stopped is still a run.
 fn Journal.append(self, line: Entry) {
   tasks.uncanceled(forever, () => {
+    if @ends_mid_line() { @file.add("\n") }
     @file.add("{json.encode(line)}\n")
     @file.sync()
   })
+}
+
+// A write that failed may have left part of a line. The runs that were under way still add theirs,
+// which couldn't be read if they were joined to it.
+fn Journal.ends_mid_line(self) -> Bool {
+  size = @file.size()
+  size > 0 and @file.read_exact(size - 1, 1) != "\n"
 }

@@ -1,0 +1,35 @@
+import sim
+import system { FakeDisk }
+
+with Fs, Disk, FileInfo, FileControl = FakeDisk.new()
+
+fn at_speed(speed: Int) -> Scenario { Scenario { speed: "{speed}", grip: "0.7", reaction: "1.5" } }
+
+// Has none for a line that isn't a whole entry.
+fn entries() -> List<Entry?> {
+  io.read("journal").utf8_lossy().lines().map(line => json.try_decode<Entry>(line))
+}
+
+test "a line that didn't fit on the disk doesn't spoil the next" {
+  journal = Journal.create("journal")
+  Disk.free_bytes = 1000
+  noisy = Run { outcome: :hung, output: "x".repeat(2000), errors: "" }
+  expect journal.note_end(at_speed(40), 1, noisy) fails io.Error { reason: :full, .. }
+
+  Disk.free_bytes = 1000
+  journal.note_end(at_speed(60), 1, Run { outcome: :interrupted, output: "", errors: "" })
+  expect entries().map(line => line?.event else "torn") == ["torn", "interrupted"]
+}
+
+test "whatever fails, each line that was saved survives a power cut" {
+  journal = Journal.create("journal")
+  saved = simulate(() => tasks.map_index(3, speed => {
+    journal.note_start(at_speed(speed), 1) catch _ { return none }
+    some(speed)
+  }))
+
+  Disk.restart(Sim.below(9))
+  for speed in saved.filter_map(speed => speed) {
+    expect entries().count(line => line?.speed == "{speed}") == 1
+  }
+}
