@@ -25,13 +25,35 @@ pub fn Journal.create(path: Path) -> Journal { Journal { file: io.open_to_write(
 
 pub fn Journal.note_start(self, scenario: Scenario, attempt: Int) {
   claim if succeeds { io.File.add returned _ and io.File.sync returned _ }
+  claim if succeeds { Journal.append returned _ }
+  claim Journal.append.calls.size <= 1
+  claim before Journal.append(_, line) {
+    line.event == "start" and names_run(line, scenario, attempt)
+  }
 
   @append(entry("start", scenario, attempt))
 }
 
 pub fn Journal.note_end(self, scenario: Scenario, attempt: Int, run: Run) {
+  claim if succeeds { Journal.append returned _ }
+  claim Journal.append.calls.size <= 1
+  claim before Journal.append(_, line) {
+    line.event == run.outcome.label()
+      and line.why == run.outcome.why()
+      and names_run(line, scenario, attempt)
+  }
+
+  claim before Journal.append(_, line) { line.stdout == run.output and line.stderr == run.errors }
+
   start = entry(run.outcome.label(), scenario, attempt)
   @append(Entry { ..start, why: run.outcome.why(), stdout: run.output, stderr: run.errors })
+}
+
+spec fn names_run(line: Entry, scenario: Scenario, attempt: Int) -> Bool {
+  line.speed == scenario.speed
+    and line.grip == scenario.grip
+    and line.reaction == scenario.reaction
+    and line.attempt == attempt
 }
 
 fn entry(event: Str, scenario: Scenario, attempt: Int) -> Entry {
@@ -41,6 +63,15 @@ fn entry(event: Str, scenario: Scenario, attempt: Int) -> Entry {
 
 // This also works in a task that's been canceled, since a run that was stopped is still a run.
 fn Journal.append(self, line: Entry) {
+  // The whole line is written, and then synced.
+  claim if succeeds {
+    last io.File.add(_, bytes) returned _ and bytes == "{json.encode(line)}\n"
+  }
+
+  claim if succeeds {
+    after io.File.add(_, _) returned _ { io.File.sync returned _ }
+  }
+
   tasks.uncanceled(forever, () => {
     if @ends_mid_line() { @file.add("\n") }
     @file.add("{json.encode(line)}\n")

@@ -10,6 +10,24 @@ fn entries() -> List<Entry?> {
   io.read("journal").utf8_lossy().lines().map(line => json.try_decode<Entry>(line))
 }
 
+test "a run's two lines give its scenario and attempt, how it ended and all that it printed" {
+  sim.set_max_delay(0ms)
+  journal = Journal.create("journal")
+  journal.note_start(at_speed(40), 2)
+  started = Clock.now()
+  _ = tasks.sleep(5s)
+  crash = Run { outcome: :failed("it crashed"), output: "one\n\"two\"\n", errors: "no grip" }
+  journal.note_end(at_speed(40), 2, crash)
+
+  run = `"speed":"40","grip":"0.7","reaction":"1.5","attempt":2`
+  printed = `"stdout":"one\n\"two\"\n","stderr":"no grip"`
+  expect io.read_text("journal") == """
+    \{"time":"{started}","event":"start",{run}}
+    \{"time":"{Clock.now()}","event":"failed",{run},"why":"it crashed",{printed}}
+
+    """
+}
+
 test "a line that didn't fit on the disk doesn't spoil the next" {
   journal = Journal.create("journal")
   Disk.free_bytes = 1000

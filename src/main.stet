@@ -17,6 +17,9 @@ claim never uses programs except [simulator.launch, simulator.check_exists]
 claim never uses simulator.launch except [sweep.Sweep.run_once]
 claim never uses sweep.Sweep.run_once except [sweep.Sweep.run]
 
+// Nothing else adds a line to the journal.
+claim never uses journal.Journal.append except [sweep.Sweep.run_once]
+
 // Finds the speeds, grips and reaction times at which a simulated crash fits the evidence.
 data Options {
   study: cli.File,

@@ -14,6 +14,10 @@ pub fn check_exists(program: Setting) { exec.check_exists("{program}") }
 pub fn launch(program: Setting, study: Study, scenario: Scenario) -> Run {
   claim exec.run.calls.size == 1
 
+  // However the run ends, the result has what it printed, and is judged by this study's evidence.
+  claim every exec.run(_, _, _, _, _, _) returned ran { is_record_of(result, ran, study) }
+  claim every exec.run(_, _, _, _, _, _) failed error { is_record_of(result, error.result, study) }
+
   Scenario { speed, grip, reaction } = scenario
   result = exec.run(
     "{program} {any_argument(speed)} {any_argument(grip)} {any_argument(reaction)}",
@@ -31,6 +35,12 @@ pub fn launch(program: Setting, study: Study, scenario: Scenario) -> Run {
     output: result.unchecked_output.utf8_lossy(),
     errors: result.error.utf8_lossy(),
   }
+}
+
+spec fn is_record_of(run: Run, ran: exec.RunResult, study: Study) -> Bool {
+  run.output == ran.unchecked_output.utf8_lossy()
+    and run.errors == ran.error.utf8_lossy()
+    and run.outcome == outcome_of(ran, study.evidence)
 }
 
 // Whatever a run printed, it's an answer only if the run ended cleanly.

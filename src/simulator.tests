@@ -28,6 +28,11 @@ test "a simulator that hangs is killed, even if it has answered and ignores sign
   expect run.outcome == :hung and Exec.signals.has(:kill)
 }
 
+test "what a simulator printed before it hung is kept" {
+  expect play(Script { steps: [:stdout("step 1"), :stderr("stuck"), :sleep(24h)] })
+    == Run { outcome: :hung, output: "step 1", errors: "stuck" }
+}
+
 test "no output, or too much, is a failure" {
   expect play(Script {}).outcome is :failed(_)
   expect play(Script { steps: [:stdout(too_long + " ".repeat(1 << 20))] }).outcome

@@ -19,6 +19,9 @@ pub fn Sweep.run(self) -> (Plan, Ending) {
     simulator.launch.calls.size == result.0.spent <= @study.budget
   }
 
+  // A sweep that lost a line of its journal doesn't go on to its reports.
+  claim if succeeds { Sweep.run_once never failed }
+
   var progress = Plan.new(@study.grid(), @study.budget, @study.attempts)
   while progress.next_batch() is some(batch) {
     made = @run_batch(batch)
@@ -61,6 +64,15 @@ fn Sweep.run_point(self, point: Point, attempts: Attempts) -> Sample {
     Sweep.run_once never called or last Sweep.run_once returned :hung
   }
 
+  // The attempts are numbered from 1, and each is of this point.
+  claim before Sweep.run_once(_, scenario, attempt) {
+    scenario == @study.scenario_at(point) and attempt == Sweep.run_once.calls.size + 1
+  }
+
+  claim if succeeds {
+    last Sweep.run_once returned outcome and result.outcome == outcome
+  }
+
   claim simulator.launch.calls.size <= attempts
   claim if succeeds { result.point == point and result.retries < attempts }
   claim if succeeds { simulator.launch.calls.size == result.retries + 1 }
@@ -68,6 +80,10 @@ fn Sweep.run_point(self, point: Point, attempts: Attempts) -> Sample {
   scenario = @study.scenario_at(point)
   var attempt = 1
   loop {
+    invariant 1 <= attempt <= attempts
+    invariant simulator.launch.calls.size == attempt - 1
+      and Sweep.run_once.calls.size == attempt - 1
+
     outcome = @run_once(scenario, attempt)
     if outcome is not :hung or attempt == attempts or tasks.is_canceled() {
       return Sample { point, retries: attempt - 1, outcome }
@@ -79,7 +95,24 @@ fn Sweep.run_point(self, point: Point, attempts: Attempts) -> Sample {
 
 fn Sweep.run_once(self, scenario: Scenario, attempt: Int) -> Outcome {
   claim before simulator.launch(_, _, launched) {
-    Journal.note_start(scenario: launched) returned _
+    Journal.note_start(scenario: launched, attempt: attempt) returned _
+  }
+
+  // Every launch is followed by its closing line, unless that can't be written.
+  claim after simulator.launch(_, _, launched) returned run {
+    Journal.note_end(scenario: launched, attempt: attempt, run: run) called
+  }
+
+  claim simulator.launch.calls.size <= 1
+  claim if succeeds {
+    simulator.launch.calls.size == 1 and Journal.note_end returned _
+  }
+
+  claim Journal.note_start.calls.size <= 1 and Journal.note_end.calls.size <= 1
+  claim if succeeds {
+    any simulator.launch(_, study, launched) returned run {
+      study == @study and launched == scenario and result == run.outcome
+    }
   }
 
   @journal.note_start(scenario, attempt)
