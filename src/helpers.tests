@@ -32,3 +32,18 @@ pub const line_study = """
     "timeout_seconds": 30
   }
   """
+
+// No two axes have a value or a step in common, so a report that mixes them up is noticed.
+pub const box_study = """
+  \{
+    "speed": \{"from": 40, "to": 80, "coarse_step": 20, "fine_step": 10},
+    "grip": \{"from": 0.5, "to": 0.8, "coarse_step": 0.3, "fine_step": 0.1},
+    "reaction": \{"from": 1, "to": 2, "coarse_step": 1, "fine_step": 0.5},
+    "evidence": [
+      \{"name": "skid", "measured": 12, "tolerance": 2},
+      \{"name": "rest", "measured": 45, "tolerance": 5}
+    ],
+    "budget": 99,
+    "timeout_seconds": 30
+  }
+  """

@@ -1,4 +1,5 @@
-import ./helpers { answer, line_study, point }
+import ./grid { Cell, Span }
+import ./helpers { answer, box_study, line_study, point }
 import ./samples { Outcome }
 
 // Describes a sweep that has these outcomes at the speeds 40, 60 and 80.
@@ -35,4 +36,49 @@ test "a sweep that was stopped says so first" {
   stopped = after([], :interrupted)
   expect stopped.starts_with("Incomplete")
     and stopped.contains("Not ruled out: within speed 40 to 80")
+}
+
+// A region that's one fine step wide, starting at `corner`.
+fn region_at(corner: Point, verdict: Verdict) -> Region {
+  cell = Cell {
+    speed: Span { low: corner.speed, high: corner.speed + 1 },
+    grip: Span { low: corner.grip, high: corner.grip + 1 },
+    reaction: Span { low: corner.reaction, high: corner.reaction + 1 },
+  }
+
+  Region { cell, verdict }
+}
+
+test "retries count as runs, and each axis has its own bounds" {
+  made = [
+    Sample { point: point(3, 3, 0), outcome: fits },
+    Sample { point: point(2, 2, 1), retries: 1, outcome: fits },
+    Sample { point: point(4, 2, 0), outcome: fits },
+    Sample { point: point(0, 0, 2), retries: 2, outcome: :hung },
+    Sample { point: point(1, 1, 2), outcome: long },
+    Sample { point: point(1, 0, 2), outcome: long },
+  ]
+  listed = [
+    region_at(point(0, 0, 1), :ruled_out),
+    region_at(point(3, 2, 0), :boundary),
+    region_at(point(1, 1, 0), :failed_run),
+    region_at(point(2, 2, 0), :boundary),
+  ]
+  expect describe(study.read(box_study), :finished, made, listed) == """
+    Nothing is left to refine, but some simulations failed.
+    Runs: 9 of a budget of 99
+    Samples: 3 matching, 2 contradicting, 1 with no answer
+    Resolved regions: 0 matches, 1 ruled_out
+    Unresolved regions: 2 boundary, 1 failed_run, 0 unfinished
+    Matching samples: within speed 60 to 80, grip 0.7 to 0.8, reaction 1 to 1.5
+    Not ruled out: within speed 50 to 80, grip 0.6 to 0.8, reaction 1 to 1.5
+
+    """
+}
+
+test "only a region that's ruled out is left out of what isn't" {
+  verdict = each(Verdict.all)
+  text = describe(study.read(box_study), :finished, [], [region_at(point(0, 2, 1), verdict)])
+  bounds = "within speed 40 to 50, grip 0.7 to 0.8, reaction 1.5 to 2"
+  expect text.ends_with("Not ruled out: {if verdict is :ruled_out { "none" } else { bounds }}\n")
 }

@@ -1,0 +1,181 @@
+// Checks the record as the other side would: each file against what the simulator was asked and
+// what it said. Nothing here calls the program's code, apart from main.
+import csv
+import exec { Script }
+import json
+import server/scenarios { read_file, run_command }
+import ./helpers { box_study }
+import ./main
+
+with scenarios
+
+// A point of box_study, with its grip and its reaction time in tenths.
+data Start { speed: Int, grip: Int, reaction: Int }
+
+const starts: List<Start> = List.filled_by(60, n => {
+  Start { speed: 40 + n / 12 * 10, grip: 5 + n / 3 % 4, reaction: 10 + n % 3 * 5 }
+})
+
+fn tenths(n: Int) -> Text { "{F64(n) / 10.0}" }
+
+fn Start.arguments(self) -> List<Text> { ["{@speed}", tenths(@grip), tenths(@reaction)] }
+
+fn Start.skid(self) -> Int { @speed / 5 + 13 - 2 * @grip }
+
+fn Start.rest(self) -> Int { @speed / 2 + @reaction }
+
+fn Start.output(self) -> Text { "\{\"rest\": {@rest()}, \"skid\": {@skid()}}\n" }
+
+fn Start.misses(self) -> Text {
+  var found = List<Text>()
+  if @skid() < 10 { found.push("skid too low") }
+  if @skid() > 14 { found.push("skid too high") }
+  if @rest() < 40 { found.push("rest too low") }
+  if @rest() > 50 { found.push("rest too high") }
+  found.join("; ")
+}
+
+type StartIndex = Size where it < 60
+type Mishaps = List<StartIndex> where it.size <= 12
+
+// A start hangs once for each time that it's listed, and after that it may crash.
+data Trouble { hangs: Mishaps, crashes: Mishaps }
+
+// One launch of the simulator, and how the record ought to describe it.
+data Launch { start: Start, attempt: Int, result: Text, why: Text }
+
+fn Launch.has_answer(self) -> Bool { @result == "matches" or @result == "contradicts" }
+
+fn Trouble.install(self) {
+  for at, start in starts {
+    complaint = exec.ScriptStep.stderr("at {start.arguments().join(" ")}")
+    answer = Script {
+      steps: [complaint, :sleep(1s * (at % 7)), :stdout(start.output())],
+      code: if @crashes.has(at) { 3 } else { 0 },
+    }
+
+    Exec.register("sim", answer, start.arguments())
+    for _ in 0..@hangs.count(listed => listed == at) {
+      Exec.register_once("sim", Script { steps: [complaint, :sleep(24h)] }, start.arguments())
+    }
+  }
+}
+
+// Works out how each launch that the machine saw has ended.
+fn Trouble.launches(self) -> List<Launch> {
+  var seen = List<Launch>()
+  for call in Exec.calls {
+    at = starts.find_where(start => start.arguments() == call[1..]) else panic("it's off the grid")
+    start = starts[at]
+    attempt = seen.count(earlier => earlier.start == start) + 1
+    (result, why): (Text, Text) = if attempt <= @hangs.count(listed => listed == at) {
+      ("hung", "it didn't finish within timeout_seconds")
+    } else if @crashes.has(at) {
+      ("failed", "it exited with code 3")
+    } else {
+      (if start.misses().is_empty() { "matches" } else { "contradicts" }, start.misses())
+    }
+
+    seen.push(Launch { start, attempt, result, why })
+  }
+
+  seen
+}
+
+fn text_of(name: Str) -> Text { read_file("out/{name}") else panic("{name} is missing") }
+
+fn rows_of(name: Str) -> List<List<Text>> { copy csv.rows(text_of(name), ',')[1..] }
+
+// Each launch has a line for its start, and then one for its end, and there are no others.
+fn check_journal(launches: [Launch]) {
+  fields = ["speed", "grip", "reaction", "event", "why", "stdout", "stderr"]
+  lines = text_of("journal.jsonl").lines().map(line => {
+    entry = json.parse(line)
+    (entry.at("attempt").int(), fields.map(field => copy entry.at(field).as_text() else ""))
+  })
+
+  expect lines.size == 2 * launches.size
+  for launch in launches {
+    place = launch.start.arguments()
+    why = if launch.has_answer() { "" } else { launch.why }
+    printed = if launch.result == "hung" { "" } else { launch.start.output() }
+    own = lines.filter(line => line.0 == launch.attempt and line.1[..3] == place)
+    expect own.map(line => copy line.1[3..])
+      == [["start", "", "", ""], [launch.result, why, printed, "at {place.join(" ")}"]]
+  }
+}
+
+fn check_tables(launches: [Launch]) {
+  runs = rows_of("runs.csv")
+  expected = launches.map(launch => {
+    start = launch.start
+    values: List<Text> = if launch.has_answer() {
+      ["{start.skid()}", "{start.rest()}"]
+    } else {
+      ["", ""]
+    }
+
+    start.arguments() + ["{launch.attempt}", launch.result, launch.why] + values
+  })
+
+  expect runs.map(row => copy row[1..]).sorted() == expected.sorted()
+  expect runs.map(row => row[0]) == List.filled_by(runs.size, at => "{at + 1}")
+  expect rows_of("matches.csv")
+    == runs.filter(row => row[5] == "matches").map(row => row[..4] + row[7..])
+}
+
+// Gives the bounds of rows that begin with a speed, a grip and a reaction time.
+fn bounds_of(rows: [List<Text>]) -> Text {
+  if rows.is_empty() { return "none" }
+  axes = List.filled_by(3, axis => {
+    values = rows.map(row => row[axis]).sorted_by(value => value.to_float() else panic("a number"))
+    (low, high) = (values[0], values[values.size - 1])
+    if low == high { low } else { "{low} to {high}" }
+  })
+
+  "within speed {axes[0]}, grip {axes[1]}, reaction {axes[2]}"
+}
+
+fn tally(regions: [List<Text>], verdicts: [Str]) -> Text {
+  verdicts.map(verdict => "{regions.count(row => row[6] == verdict)} {verdict}").join(", ")
+}
+
+fn check_summary(launches: [Launch]) {
+  matching = launches.filter(launch => launch.result == "matches")
+  contradicting = launches.count(launch => launch.result == "contradicts")
+  unanswered = launches.count(launch => launch.attempt == 1) - matching.size - contradicting
+  regions = rows_of("resolved.csv") + rows_of("unresolved.csv")
+  var open_corners = List<List<Text>>()
+  for row in regions.filter(row => row[6] != "ruled_out") {
+    open_corners.push([row[0], row[2], row[4]])
+    open_corners.push([row[1], row[3], row[5]])
+  }
+
+  expect text_of("summary.txt").lines()[1..] == [
+    "Runs: {launches.size} of a budget of 99",
+    "Samples: {matching.size} matching, {contradicting} contradicting, {unanswered} with no answer",
+    "Resolved regions: {tally(regions, ["matches", "ruled_out"])}",
+    "Unresolved regions: {tally(regions, ["boundary", "failed_run", "unfinished"])}",
+    "Matching samples: {bounds_of(matching.map(launch => launch.start.arguments()))}",
+    "Not ruled out: {bounds_of(open_corners)}",
+  ]
+}
+
+fn check_sweep(trouble: Trouble) {
+  scenarios.run(main.main, autostart: false, files: [("study.json", box_study)], () => {
+    trouble.install()
+    expect run_command("study.json --simulator sim --out out").exit_code == 0
+    launches = trouble.launches()
+    check_journal(launches)
+    check_tables(launches)
+    check_summary(launches)
+  })
+}
+
+test "the record has every launch, through hangs that end, hangs that don't and a crash" {
+  check_sweep(Trouble { hangs: [0, 24, 24, 59, 59, 59], crashes: [24, 9] })
+}
+
+test "the record has every launch, whatever goes wrong with them" (trouble: Trouble) {
+  check_sweep(trouble)
+}
