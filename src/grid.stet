@@ -36,6 +36,13 @@ pub spec fn is_part_of(part: Cell, cell: Cell) -> Bool {
     and is_subspan(part.reaction, cell.reaction)
 }
 
+// The cell is at most one step wide along each axis.
+pub spec fn is_one_step(cell: Cell, steps: Steps) -> Bool {
+  cell.speed.high - cell.speed.low <= steps.speed
+    and cell.grip.high - cell.grip.low <= steps.grip
+    and cell.reaction.high - cell.reaction.low <= steps.reaction
+}
+
 spec fn is_subspan(part: Span, span: Span) -> Bool {
   span.low <= part.low and part.high <= span.high
 }

@@ -2,8 +2,8 @@
 //
 // The regions follow from the samples alone. Nothing remembers which cells were split earlier, so
 // nothing can depend on the order in which the samples came.
-import ./grid { Cell, Grid, Point, Steps, fine, is_corner, is_inside, is_part_of }
-import ./samples { Sample, disagree }
+import ./grid { Cell, Grid, Point, Steps, fine, is_corner, is_inside, is_one_step, is_part_of }
+import ./samples { Miss, Sample, all_show, disagree, has_answer, has_full_fit, has_miss, shows }
 
 pub table Verdict | is_resolved: Bool {
   matches         | true
@@ -15,14 +15,6 @@ pub table Verdict | is_resolved: Bool {
 
 // `wanted` has the points that have to be run before more can be said about the region.
 pub data Region { cell: Cell, verdict: Verdict, wanted: List<Point> = [] }
-
-spec fn has_miss(sample: Sample) -> Bool {
-  sample.outcome is :answered(readings) and any reading in readings { reading.side is not :within }
-}
-
-spec fn has_full_fit(sample: Sample) -> Bool {
-  sample.outcome is :answered(readings) and every reading in readings { reading.side is :within }
-}
 
 // Whether a sample bears out the verdict of a region that contains it. One with no answer bears out
 // neither a match nor a ruling out.
@@ -50,6 +42,41 @@ spec fn is_sampled(region: Region, samples: [Sample]) -> Bool {
   }
 }
 
+// Every answer in the cell or on its border misses in this same way.
+spec fn is_common_miss(miss: Miss, cell: Cell, samples: [Sample]) -> Bool {
+  every sample in samples {
+    if is_inside(sample.point, cell) and has_answer(sample) { shows(sample, miss) }
+  }
+}
+
+// An answer in the cell contradicts the evidence, but for no reason that all the others share.
+spec fn is_disputed(cell: Cell, samples: [Sample]) -> Bool {
+  any sample in samples { is_inside(sample.point, cell) and has_miss(sample) }
+    and every miss: Miss { not is_common_miss(miss, cell, samples) }
+}
+
+// A sweep that left everything unresolved would never be wrong, so those verdicts need grounds too.
+spec fn has_grounds(region: Region, samples: [Sample]) -> Bool {
+  match region.verdict {
+    :ruled_out => any miss: Miss { is_common_miss(miss, region.cell, samples) }
+    :matches => true
+    :boundary => is_disputed(region.cell, samples)
+    :failed_run => any sample in samples {
+      is_inside(sample.point, region.cell) and not has_answer(sample)
+    }
+    :unfinished => region.wanted.size > 0
+  }
+}
+
+// No region is wider than the coarse steps. One whose answers disagree is as small as the fine
+// steps allow, or is waiting for the runs that will split it.
+spec fn is_refined(region: Region, coarse: Steps, samples: [Sample]) -> Bool {
+  is_one_step(region.cell, coarse)
+    and (region.verdict is :unfinished
+      or is_one_step(region.cell, fine)
+      or not is_disputed(region.cell, samples))
+}
+
 spec fn wants_only_new_points(region: Region, samples: [Sample]) -> Bool {
   every point in region.wanted {
     is_inside(point, region.cell) and every sample in samples { sample.point != point }
@@ -70,6 +97,8 @@ pub fn survey(grid: Grid, samples: [Sample]) -> List<Region> {
   }
 
   claim every region in result { wants_only_new_points(region, samples) }
+  claim every region in result { has_grounds(region, samples) }
+  claim every region in result { is_refined(region, grid.coarse, samples) }
   claim covers(result, grid.whole)
 
   survey_cell(grid.whole, grid.coarse, samples)
@@ -81,7 +110,16 @@ fn survey_cell(cell: Cell, coarse: Steps, nearby: [Sample]) -> List<Region> {
   claim every region in result { is_part_of(region.cell, cell) }
   claim every region in result { is_supported(region, nearby) and is_sampled(region, nearby) }
   claim every region in result { wants_only_new_points(region, nearby) }
+  claim every region in result { has_grounds(region, nearby) }
+  claim every region in result { is_refined(region, coarse, nearby) }
   claim covers(result, cell)
+
+  // Within the coarse grid, no run is spent inside a cell whose answers agree.
+  claim if is_one_step(cell, coarse) and not is_disputed(cell, nearby) {
+    result.size == 1
+      and result[0].cell == cell
+      and every point in result[0].wanted { is_corner(point, cell) }
+  }
 
   samples = nearby.filter(sample => cell.contains(sample.point))
   if cell.can_split(coarse) { return survey_parts(cell.split(coarse), coarse, samples) }
@@ -110,6 +148,8 @@ fn survey_parts(parts: [Cell], coarse: Steps, samples: [Sample]) -> List<Region>
   }
 
   claim every region in result { wants_only_new_points(region, samples) }
+  claim every region in result { has_grounds(region, samples) }
+  claim every region in result { is_refined(region, coarse, samples) }
   claim every part in parts { covers(result, part) }
 
   var regions = List<Region>()

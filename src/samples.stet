@@ -1,5 +1,5 @@
 // What's known about the points that were run.
-import ./evidence { Reading }
+import ./evidence { Reading, Side }
 import ./grid { Point }
 
 // How one run ended. Only an answer says anything about the scenario.
@@ -46,17 +46,61 @@ pub fn Sample.matches(self) -> Bool { @outcome.matches() }
 
 pub fn Sample.contradicts(self) -> Bool { @is_answered() and not @matches() }
 
+pub spec fn has_answer(sample: Sample) -> Bool { sample.outcome is :answered(_) }
+
+pub spec fn has_miss(sample: Sample) -> Bool {
+  sample.outcome is :answered(readings) and any reading in readings { reading.side is not :within }
+}
+
+pub spec fn has_full_fit(sample: Sample) -> Bool {
+  sample.outcome is :answered(readings) and every reading in readings { reading.side is :within }
+}
+
+// One way to contradict the evidence: the measurement at a position in it, and a side.
+pub data Miss { measurement: Size, side: Side }
+
+pub spec fn shows(sample: Sample, miss: Miss) -> Bool {
+  miss.side is not :within
+    and sample.outcome is :answered(readings)
+    and miss.measurement < readings.size
+    and readings[miss.measurement].side == miss.side
+}
+
+// Every sample that has an answer misses in this same way.
+pub spec fn all_show(samples: [Sample], miss: Miss) -> Bool {
+  every sample in samples {
+    if has_answer(sample) { shows(sample, miss) }
+  }
+}
+
 // Whether some samples match and others contradict, or they contradict with no reason in common.
 // One skid that's too short and another that's too long disagree, as a match may lie between them.
 pub fn disagree(samples: [Sample]) -> Bool {
+  claim if result {
+    any sample in samples { has_miss(sample) }
+  }
+
+  claim if result {
+    every miss: Miss { not all_show(samples, miss) }
+  }
+
+  claim if not result and any sample in samples { has_miss(sample) } {
+    any miss: Miss { all_show(samples, miss) }
+  }
+
   first = samples.first_where(sample => sample.contradicts()) else return false
   :answered(readings) = first.outcome else panic("a sample that contradicts has an answer")
   for at, reading in readings {
+    invariant every miss: Miss {
+      if miss.measurement < at { not all_show(samples, miss) }
+    }
+
     if reading.side is :within { continue }
     is_common = samples.all(sample => {
       if sample.outcome is :answered(others) { others[at].side == reading.side } else { true }
     })
 
+    prove is_common == all_show(samples, Miss { measurement: at, side: reading.side })
     if is_common { return false }
   }
 
