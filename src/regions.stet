@@ -2,7 +2,12 @@
 //
 // The regions follow from the samples alone. Nothing remembers which cells were split earlier, so
 // nothing can depend on the order in which the samples came.
-import ./grid { Cell, Grid, Point, Steps, fine, is_corner, is_inside, is_one_step, is_part_of }
+part steady
+
+import ./evidence { Side }
+import ./grid {
+  Cell, Grid, Point, Span, Steps, fine, is_corner, is_inside, is_one_step, is_part_of,
+}
 import ./samples { Miss, Sample, all_show, disagree, has_answer, has_full_fit, has_miss, shows }
 
 pub table Verdict | is_resolved: Bool {
