@@ -37,3 +37,34 @@ test "a measurement can't be read with a negative tolerance" {
     `{"name": "skid", "measured": 1, "tolerance": -1}`
   ) fails json.Error { .. }
 }
+
+// In millionths. A value that's built from these has at most 15 digits, which a float tells apart.
+type Modest = Int where -400_000_000_000_000 <= it <= 400_000_000_000_000
+type Vast = Int where -4_000_000_000_000_000_000 <= it <= 4_000_000_000_000_000_000
+
+// All three numbers are in millionths.
+fn side_for(measured: Int, tolerance: Int, value: Int) -> Side {
+  measurement = Measurement {
+    name: "x",
+    measured: Amount.units(measured),
+    tolerance: Amount.units(tolerance),
+  }
+
+  compare([measurement], "\{\"x\": {value}e-6}")[0].side
+}
+
+test "the side changes a millionth beyond each limit" (measured: Modest, spread: Modest) {
+  tolerance = spread.abs()
+  (low, high) = (measured - tolerance, measured + tolerance)
+  expect [low - 1, low, measured, high, high + 1].map(value => side_for(measured, tolerance, value))
+    == [:too_low, :within, :within, :within, :too_high]
+}
+
+test "however many digits it has, a value that fits is never a miss" (
+  measured: Vast,
+  spread: Vast,
+  error: Vast,
+) {
+  tolerance = spread.abs()
+  expect side_for(measured, tolerance, measured + error.clamp(-tolerance, tolerance)) == :within
+}

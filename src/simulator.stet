@@ -47,6 +47,15 @@ spec fn is_record_of(run: Run, ran: exec.RunResult, study: Study) -> Bool {
 fn outcome_of(ran: exec.RunResult, measurements: [evidence.Measurement]) -> Outcome {
   claim if result is :answered(_) { ran.status is :exited(0) and ran.complete }
   claim (result is :hung) == (ran.status is :timed_out)
+  claim if result is :answered(readings) {
+    evidence.compare(measurements, ran.unchecked_output) == readings
+  }
+
+  claim if ran.status is :exited(0)
+      and ran.complete
+      and evidence.compare(measurements, ran.unchecked_output) succeeds {
+    result is :answered(_)
+  }
 
   match ran.status {
     :exited(0) if ran.complete => {
