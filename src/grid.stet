@@ -18,6 +18,12 @@ pub const fine = Steps { speed: 1, grip: 1, reaction: 1 }
 // The last coarse cell along an axis is narrower if the step doesn't divide the range.
 pub data Grid { whole: Cell, coarse: Steps }
 
+pub spec fn has_no_repeats(points: [Point]) -> Bool {
+  every at, point in points {
+    every earlier in 0..at { points[earlier] != point }
+  }
+}
+
 pub spec fn is_inside(point: Point, cell: Cell) -> Bool {
   cell.speed.low <= point.speed <= cell.speed.high
     and cell.grip.low <= point.grip <= cell.grip.high

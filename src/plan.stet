@@ -3,7 +3,7 @@
 // Points are run in batches, and a batch is chosen only when the one before it is complete. Every
 // point in a batch has its retries set aside, so the points never race for the last of the budget.
 // The sweep therefore makes exactly the runs that it would make one at a time.
-import ./grid { Cell, Grid, Point }
+import ./grid { Cell, Grid, Point, has_no_repeats }
 import ./regions { Region, survey }
 import ./samples { Sample }
 
@@ -25,6 +25,11 @@ pub type Plan {
   claim @spent <= @budget
   claim every point, sample in @sampled { sample.point == point }
   claim every point in @waiting { not @sampled.has(point) }
+  claim @spent == @sampled.values().sum(sample => sample.retries + 1)
+  // A point's result is never replaced or dropped.
+  claim every method {
+    every point, sample in old @sampled { @sampled.get(point) == sample }
+  }
 
 pub fn Plan.new(grid: Grid, budget: Size, attempts: Attempts) -> Plan {
   Plan { grid, budget, attempts }
@@ -58,11 +63,21 @@ pub fn Plan.next_batch(edit self) -> Batch? {
 // Takes the samples of the latest batch, in the batch's order.
 pub fn Plan.record(edit self, samples: [Sample]) {
   proved require @spent + samples.sum(sample => sample.retries + 1) <= @budget
+  proved require every sample in samples { not @sampled.has(sample.point) }
+  proved require has_no_repeats(samples.map(sample => sample.point))
+  claim @sampled.values() == (old @sampled).values() + samples
   claim @spent == old @spent + samples.sum(sample => sample.retries + 1)
-  claim every sample in samples { @sampled.has(sample.point) }
-  claim every point, _ in old @sampled { @sampled.has(point) }
+  claim every sample in samples { @sampled.get(sample.point) == sample }
+  claim every point, sample in @sampled {
+    (old @sampled).get(point) == sample or samples.has(sample)
+  }
 
-  for sample in samples {
+  claim every point, sample in old @sampled { @sampled.get(point) == sample }
+
+  for at, sample in samples {
+    invariant @sampled.values() == (old @sampled).values() + samples[..at]
+    invariant every later in at..samples.size { not @sampled.has(samples[later].point) }
+
     @sampled[sample.point] = sample
     @spent += sample.run_count()
   }

@@ -1,7 +1,7 @@
 // Carries out a plan, with several simulators running at once.
 import system
 import tasks
-import ./grid { Point }
+import ./grid { Point, has_no_repeats }
 import ./journal { Journal }
 import ./plan { Attempts, Batch, Plan }
 import ./samples { Outcome, Sample }
@@ -22,15 +22,30 @@ pub fn Sweep.run(self) -> (Plan, Ending) {
   // A sweep that lost a line of its journal doesn't go on to its reports.
   claim if succeeds { Sweep.run_once never failed }
 
+  // The plan has just the samples that the runs gave.
+  claim if succeeds {
+    every _, sample in result.0.sampled { Sweep.run_point returned sample }
+  }
+
+  claim if succeeds {
+    every Sweep.run_point(_, point, _) returned sample { result.0.sampled.get(point) == sample }
+  }
+
   var progress = Plan.new(@study.grid(), @study.budget, @study.attempts)
   while progress.next_batch() is some(batch) {
+    invariant Sweep.run_once never failed
+    invariant every _, sample in progress.sampled { Sweep.run_point returned sample }
+    invariant every Sweep.run_point(_, point, _) returned sample {
+      progress.sampled.get(point) == sample
+    }
+
     made = @run_batch(batch)
     progress.record(made)
     for sample in made {
       if sample.outcome is :not_started(why) { return (progress, :cannot_start(why)) }
     }
 
-    if tasks.is_canceled() { return (progress, :interrupted) }
+    if is_stopped() { return (progress, :interrupted) }
   }
 
   (progress, :finished)
@@ -46,8 +61,35 @@ fn Sweep.run_batch(self, batch: Batch) -> List<Sample> {
     result.sum(sample => sample.retries + 1) <= batch.points.size * batch.attempts
   }
 
+  claim if succeeds { Sweep.run_once never failed }
+
+  // Each sample is of a point that was handed out, and no point has two.
+  claim if succeeds {
+    every sample in result { batch.points.has(sample.point) }
+  }
+
+  claim if succeeds and has_no_repeats(batch.points) {
+    has_no_repeats(result.map(sample => sample.point))
+  }
+
+  // No point is skipped unless the sweep is stopped.
+  claim if succeeds and is_stopped never returned true {
+    result.map(sample => sample.point) == batch.points
+  }
+
+  // The samples are just those that the runs gave.
+  claim if succeeds {
+    every sample in result { Sweep.run_point(attempts: batch.attempts) returned sample }
+  }
+
+  claim if succeeds {
+    every Sweep.run_point(_, point, _) returned sample {
+      result.has(sample) and sample.point == point
+    }
+  }
+
   made = tasks.map(batch.points, max_tasks: @jobs, point => {
-    if tasks.is_canceled() { return none }
+    if is_stopped() { return none }
     sample = @run_point(point, batch.attempts)
 
     // A machine that's short of processes would otherwise make the results depend on --jobs.
@@ -55,7 +97,28 @@ fn Sweep.run_batch(self, batch: Batch) -> List<Sample> {
     some(sample)
   })
 
+  prove every at, slot in made {
+    if slot is some(sample) { sample.point == batch.points[at] }
+  }
+
+  proof keeps_points_apart(batch.points, made)
   made.filter_map(sample => sample)
+}
+
+proof fn keeps_points_apart(points: [Point], made: [Sample?]) {
+  require made.size == points.size
+  require every at, slot in made {
+    if slot is some(sample) { sample.point == points[at] }
+  }
+
+  claim every sample in made.filter_map(slot => slot) { points.has(sample.point) }
+  claim if has_no_repeats(points) {
+    has_no_repeats(made.filter_map(slot => slot).map(sample => sample.point))
+  }
+
+  if made.size > 0 {
+    keeps_points_apart(points[..made.size - 1], made[..made.size - 1])
+  }
 }
 
 // Only a hang is retried. A simulator that reports a failure would report it again.
@@ -73,6 +136,7 @@ fn Sweep.run_point(self, point: Point, attempts: Attempts) -> Sample {
     last Sweep.run_once returned outcome and result.outcome == outcome
   }
 
+  claim if succeeds { Sweep.run_once never failed }
   claim simulator.launch.calls.size <= attempts
   claim if succeeds { result.point == point and result.retries < attempts }
   claim if succeeds { simulator.launch.calls.size == result.retries + 1 }
@@ -85,7 +149,7 @@ fn Sweep.run_point(self, point: Point, attempts: Attempts) -> Sample {
       and Sweep.run_once.calls.size == attempt - 1
 
     outcome = @run_once(scenario, attempt)
-    if outcome is not :hung or attempt == attempts or tasks.is_canceled() {
+    if outcome is not :hung or attempt == attempts or is_stopped() {
       return Sample { point, retries: attempt - 1, outcome }
     }
 
@@ -120,3 +184,7 @@ fn Sweep.run_once(self, scenario: Scenario, attempt: Int) -> Outcome {
   @journal.note_end(scenario, attempt, run)
   run.outcome
 }
+
+// True after a signal, or once another point's simulator couldn't start. It's a function of its own
+// so that claims can name it.
+fn is_stopped() -> Bool { tasks.is_canceled() }
