@@ -2,10 +2,12 @@
 //
 // Points are run in batches, and a batch is chosen only when the one before it is complete. Every
 // point in a batch has its retries set aside, so the points never race for the last of the budget.
-// The sweep therefore makes exactly the runs that it would make one at a time.
+// The sweep therefore makes exactly the runs that it would make one at a time (see order.stet).
+part order
+
 import ./grid { Cell, Grid, Point, has_no_repeats }
 import ./regions { Region, survey }
-import ./samples { Sample }
+import ./samples { Outcome, Sample }
 
 pub type Attempts = Size where it >= 1
 
@@ -20,11 +22,12 @@ pub type Plan {
   // In the order in which they were chosen.
   pub readonly sampled: Map<Point, Sample> = Map(),
   // The points that the latest survey asked for, and that haven't been run yet.
-  waiting: Set<Point> = Set(),
+  waiting: List<Point> = [],
 }
   claim @spent <= @budget
   claim every point, sample in @sampled { sample.point == point }
   claim every point in @waiting { not @sampled.has(point) }
+  claim has_no_repeats(@waiting)
   claim @spent == @sampled.values().sum(sample => sample.retries + 1)
   // A point's result is never replaced or dropped.
   claim every method {
@@ -32,6 +35,8 @@ pub type Plan {
   }
 
 pub fn Plan.new(grid: Grid, budget: Size, attempts: Attempts) -> Plan {
+  claim result.is_on_course()
+
   Plan { grid, budget, attempts }
 }
 
@@ -51,13 +56,26 @@ pub fn Plan.next_batch(edit self) -> Batch? {
     }
   }
 
+  claim if (old self).is_on_course() { @is_on_course() }
+
+  // The plan stops only where a sweep of one run at a time would.
+  claim if (old self).is_on_course() and result is none {
+    is_whole_sweep(@terms(), @sampled.values())
+  }
+
+  claim if result is some(batch) {
+    batch.points.size > 0
+      and batch.points.is_prefix_of(@waiting)
+      and batch.attempts == min(@attempts, @budget - @spent)
+  }
+
   runs_left = @budget - @spent
   if runs_left == 0 { return none }
-  if @waiting.is_empty() { @waiting = wanted_points(@regions()) }
+  if @waiting.is_empty() { @waiting = next_round(@grid, @samples()) }
   if @waiting.is_empty() { return none }
 
   attempts = min(@attempts, runs_left)
-  Batch { points: copy @waiting.keys().first_items(runs_left / attempts), attempts }
+  Batch { points: copy @waiting.first_items(runs_left / attempts), attempts }
 }
 
 // Takes the samples of the latest batch, in the batch's order.
@@ -73,7 +91,9 @@ pub fn Plan.record(edit self, samples: [Sample]) {
   }
 
   claim every point, sample in old @sampled { @sampled.get(point) == sample }
+  claim if (old self).is_on_course() and (old self).expects(samples) { @is_on_course() }
 
+  spec start = self
   for at, sample in samples {
     invariant @sampled.values() == (old @sampled).values() + samples[..at]
     invariant every later in at..samples.size { not @sampled.has(samples[later].point) }
@@ -83,12 +103,32 @@ pub fn Plan.record(edit self, samples: [Sample]) {
   }
 
   @waiting.retain(point => not @sampled.has(point))
+  proof if start.is_on_course() and start.expects(samples) {
+    batch_is_one_at_a_time(@terms(), start.sampled.values(), samples, samples.size)
+    prove every at, point in start.waiting { @sampled.has(point) == (at < samples.size) }
+    drops_the_first(start.waiting, @sampled, samples.size)
+    prove @waiting == start.waiting.filter(point => not @sampled.has(point))
+    prove @waiting == start.waiting[samples.size..]
+  }
 }
 
 // The largest cells come first, so a budget that runs out leaves the smallest ones unfinished.
-fn wanted_points(regions: [Region]) -> Set<Point> {
-  unfinished = regions.filter(region => region.verdict is :unfinished)
+fn next_round(grid: Grid, samples: [Sample]) -> List<Point> {
+  claim has_no_repeats(result)
+  claim every point in result {
+    every sample in samples { sample.point != point }
+  }
+
+  // A round has all the points that the unfinished regions want, and no others.
+  claim every point: Point {
+    result.has(point) == any region in survey(grid, samples) {
+      region.verdict is :unfinished and region.wanted.has(point)
+    }
+  }
+
+  unfinished = survey(grid, samples).filter(region => region.verdict is :unfinished)
   Set.of(unfinished.sorted_by(region => -extent(region.cell)).flat_map(region => region.wanted))
+    .keys()
 }
 
 fn extent(cell: Cell) -> Int {

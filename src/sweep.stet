@@ -3,7 +3,7 @@ import system
 import tasks
 import ./grid { Point, has_no_repeats }
 import ./journal { Journal }
-import ./plan { Attempts, Batch, Plan }
+import ./plan { Attempts, Batch, Plan, Terms, is_settled, is_whole_sweep }
 import ./samples { Outcome, Sample }
 import ./simulator
 import ./study { Scenario, Study }
@@ -31,9 +31,17 @@ pub fn Sweep.run(self) -> (Plan, Ending) {
     every Sweep.run_point(_, point, _) returned sample { result.0.sampled.get(point) == sample }
   }
 
+  // Whatever `jobs` is, and however the runs overlap, the samples are those of one run at a time.
+  spec terms = Terms { grid: @study.grid(), budget: @study.budget, attempts: @study.attempts }
+  claim if succeeds and result.1 is :finished and is_stopped never returned true {
+    is_whole_sweep(terms, result.0.sampled.values())
+  }
+
   var progress = Plan.new(@study.grid(), @study.budget, @study.attempts)
   while progress.next_batch() is some(batch) {
     invariant Sweep.run_once never failed
+    invariant progress.terms() == terms
+    invariant if is_stopped never returned true { progress.is_on_course() }
     invariant every _, sample in progress.sampled { Sweep.run_point returned sample }
     invariant every Sweep.run_point(_, point, _) returned sample {
       progress.sampled.get(point) == sample
@@ -75,6 +83,7 @@ fn Sweep.run_batch(self, batch: Batch) -> List<Sample> {
   // No point is skipped unless the sweep is stopped.
   claim if succeeds and is_stopped never returned true {
     result.map(sample => sample.point) == batch.points
+      and every sample in result { is_settled(sample, batch.attempts) }
   }
 
   // The samples are just those that the runs gave.
@@ -137,6 +146,7 @@ fn Sweep.run_point(self, point: Point, attempts: Attempts) -> Sample {
   }
 
   claim if succeeds { Sweep.run_once never failed }
+  claim if succeeds and is_stopped never returned true { is_settled(result, attempts) }
   claim simulator.launch.calls.size <= attempts
   claim if succeeds { result.point == point and result.retries < attempts }
   claim if succeeds { simulator.launch.calls.size == result.retries + 1 }

@@ -1,0 +1,147 @@
+// Proves that the order in which runs finish can't change a sweep.
+//
+// It describes a sweep that makes one run at a time, with no batches, tasks or clock. Sweep.run
+// claims that its samples are such a sweep, and `same_answers_same_sweep` that there's just one.
+part of plan
+
+pub spec data Terms { grid: Grid, budget: Int, attempts: Int }
+
+pub spec fn Plan.terms(self) -> Terms {
+  Terms { grid: @grid, budget: @budget, attempts: @attempts }
+}
+
+spec fn unspent(terms: Terms, made: [Sample]) -> Int {
+  terms.budget - made.sum(sample => sample.retries + 1)
+}
+
+// The points that are to be run after `made`, in order. A new round begins when one is used up.
+spec fn queue(grid: Grid, made: [Sample]) -> [Point] {
+  if made.size > 0 {
+    earlier = queue(grid, made[..made.size - 1])
+    if earlier.size > 1 { return earlier[1..] }
+  }
+
+  next_round(grid, made)
+}
+
+// The point was tried until it stopped hanging or had no attempts left, and no more than that.
+pub spec fn is_settled(sample: Sample, attempts: Int) -> Bool {
+  sample.retries < attempts and (sample.outcome is not :hung or sample.retries + 1 == attempts)
+}
+
+spec fn comes_next(terms: Terms, made: [Sample], sample: Sample) -> Bool {
+  queue(terms.grid, made).first() == sample.point
+    and is_settled(sample, min(terms.attempts, unspent(terms, made)))
+}
+
+spec fn is_start_of_sweep(terms: Terms, made: [Sample]) -> Bool {
+  every at in 0..made.size { comes_next(terms, made[..at], made[at]) }
+}
+
+pub spec fn is_whole_sweep(terms: Terms, made: [Sample]) -> Bool {
+  is_start_of_sweep(terms, made)
+    and (unspent(terms, made) == 0 or queue(terms.grid, made).size == 0)
+}
+
+spec fn outcome_of_run(sample: Sample, earlier_runs: Int) -> Outcome {
+  if earlier_runs < sample.retries { :hung } else { sample.outcome }
+}
+
+// Wherever both sweeps made the same attempt at the same point, it ended in the same way.
+spec fn have_same_answers(first: [Sample], second: [Sample]) -> Bool {
+  every one in first {
+    every other in second {
+      if one.point == other.point {
+        every run in 0..=min(one.retries, other.retries) {
+          outcome_of_run(one, run) == outcome_of_run(other, run)
+        }
+      }
+    }
+  }
+}
+
+pub proof fn same_answers_same_sweep(terms: Terms, first: [Sample], second: [Sample]) {
+  require is_whole_sweep(terms, first) and is_whole_sweep(terms, second)
+  require have_same_answers(first, second)
+  claim first == second
+
+  count = min(first.size, second.size)
+  start_alike(terms, first, second, count)
+  if count < first.size { prove comes_next(terms, first[..count], first[count]) }
+  if count < second.size { prove comes_next(terms, second[..count], second[count]) }
+}
+
+proof fn start_alike(terms: Terms, first: [Sample], second: [Sample], count: Int) {
+  require is_start_of_sweep(terms, first) and is_start_of_sweep(terms, second)
+  require have_same_answers(first, second) and 0 <= count <= min(first.size, second.size)
+  claim first[..count] == second[..count]
+  decreases count
+
+  if count == 0 { return }
+  start_alike(terms, first, second, count - 1)
+  (one, other) = (first[count - 1], second[count - 1])
+  prove comes_next(terms, first[..count - 1], one) and comes_next(terms, first[..count - 1], other)
+  last_shared = min(one.retries, other.retries)
+  prove outcome_of_run(one, last_shared) == outcome_of_run(other, last_shared)
+  prove one == other
+}
+
+// The plan has done just what a sweep of one run at a time would have. Between rounds, it may not
+// have surveyed yet.
+pub spec fn Plan.is_on_course(self) -> Bool {
+  made = @sampled.values()
+  is_start_of_sweep(@terms(), made)
+    and queue(@grid, made) == if @waiting.is_empty() { next_round(@grid, made) } else { @waiting }
+}
+
+// The samples are those of a batch that the plan could hand out now, and none was cut short.
+pub spec fn Plan.expects(self, samples: [Sample]) -> Bool {
+  attempts = min(@attempts, @budget - @spent)
+  0 < samples.size <= @waiting.size
+    and samples.size * attempts <= @budget - @spent
+    and every at, sample in samples {
+      sample.point == @waiting[at] and is_settled(sample, attempts)
+    }
+}
+
+// Running a batch is like running its first `count` points one at a time, as their retries were set
+// aside.
+proof fn batch_is_one_at_a_time(terms: Terms, made: [Sample], samples: [Sample], count: Int) {
+  spec waiting = queue(terms.grid, made)
+  spec attempts = min(terms.attempts, unspent(terms, made))
+  spec so_far = made + samples[..count]
+
+  require 0 <= count <= samples.size <= waiting.size and is_start_of_sweep(terms, made)
+  require made.size + samples.size <= Size.max_items()
+  require samples.size * attempts <= unspent(terms, made)
+  require every at, sample in samples {
+    sample.point == waiting[at] and is_settled(sample, attempts)
+  }
+
+  claim is_start_of_sweep(terms, so_far)
+  claim unspent(terms, made) - count * attempts <= unspent(terms, so_far) <= unspent(terms, made)
+  claim if count < waiting.size { queue(terms.grid, so_far) == waiting[count..] }
+  claim if count == waiting.size > 0 { queue(terms.grid, so_far) == next_round(terms.grid, so_far) }
+
+  decreases count
+
+  if count == 0 { return }
+  batch_is_one_at_a_time(terms, made, samples, count - 1)
+  before = made + samples[..count - 1]
+  prove so_far[..so_far.size - 1] == before
+  prove count * attempts <= samples.size * attempts
+  prove comes_next(terms, before, samples[count - 1])
+  prove every at in 0..before.size { so_far[..at] == before[..at] }
+}
+
+// If the points that have been run are the queue's first ones, dropping them leaves the rest.
+proof fn drops_the_first(waiting: [Point], sampled: Map<Point, Sample>, count: Int) {
+  require 0 <= count <= waiting.size
+  require every at, point in waiting { sampled.has(point) == (at < count) }
+  claim waiting.filter(point => not sampled.has(point)) == waiting[count..]
+
+  filter_join(waiting[..count], waiting[count..], point => not sampled.has(point))
+  filter_none(waiting[..count], point => not sampled.has(point))
+  filter_all(waiting[count..], point => not sampled.has(point))
+  prove waiting == waiting[..count] + waiting[count..]
+}
