@@ -91,10 +91,6 @@ pub fn disagree(samples: [Sample]) -> Bool {
   first = samples.first_where(sample => sample.contradicts()) else return false
   :answered(readings) = first.outcome else panic("a sample that contradicts has an answer")
   for at, reading in readings {
-    invariant every miss: Miss {
-      if miss.measurement < at { not all_show(samples, miss) }
-    }
-
     if reading.side is :within { continue }
     is_common = samples.all(sample => {
       if sample.outcome is :answered(others) { others[at].side == reading.side } else { true }

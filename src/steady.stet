@@ -116,7 +116,6 @@ proof fn corners_decide(truth: Truth, cell: Cell, measurement: Size, side: Side,
 
   corners_decide(truth, cell, measurement, side, low)
   corners_decide(truth, cell, measurement, side, high)
-  prove is_between(point, low, high)
 }
 
 // Counts 1 for a position that's at neither end of the span.

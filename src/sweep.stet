@@ -39,8 +39,6 @@ pub fn Sweep.run(self) -> (Plan, Ending) {
 
   var progress = Plan.new(@study.grid(), @study.budget, @study.attempts)
   while progress.next_batch() is some(batch) {
-    invariant Sweep.run_once never failed
-    invariant progress.terms() == terms
     invariant if is_stopped never returned true { progress.is_on_course() }
     invariant every _, sample in progress.sampled { Sweep.run_point returned sample }
     invariant every Sweep.run_point(_, point, _) returned sample {
@@ -110,10 +108,16 @@ fn Sweep.run_batch(self, batch: Batch) -> List<Sample> {
     if slot is some(sample) { sample.point == batch.points[at] }
   }
 
+  // This keeps the proof that no point is skipped from needing a long search.
+  prove if is_stopped never returned true {
+    every slot in made { slot is not none }
+  }
+
   proof keeps_points_apart(batch.points, made)
   made.filter_map(sample => sample)
 }
 
+// Leaving out the points that were skipped adds no point, and repeats none.
 proof fn keeps_points_apart(points: [Point], made: [Sample?]) {
   require made.size == points.size
   require every at, slot in made {
@@ -123,6 +127,10 @@ proof fn keeps_points_apart(points: [Point], made: [Sample?]) {
   claim every sample in made.filter_map(slot => slot) { points.has(sample.point) }
   claim if has_no_repeats(points) {
     has_no_repeats(made.filter_map(slot => slot).map(sample => sample.point))
+  }
+
+  claim if every slot in made { slot is not none } {
+    made.filter_map(slot => slot).map(sample => sample.point) == points
   }
 
   if made.size > 0 {
