@@ -1,4 +1,5 @@
 import ./evidence { Side }
+import ./grid { Steps }
 import ./helpers { answer, grid_to, point }
 import ./regions { Verdict }
 import ./samples { Outcome }
@@ -69,6 +70,24 @@ fn speeds(plan: Plan) -> List<Size> { plan.samples().map(sample => sample.point.
 test "the coarse grid comes first, and then only where the results change" {
   plan = sweep(World { fits_from: 3, leeway: 0 }, grid_to(point(24), 8), 100, 3)
   expect speeds(plan) == [0, 8, 16, 24, 4, 2, 3]
+}
+
+test "the runs that a study's budget has to cover are just those of the first round" (
+  last: (Small, Small, Small),
+  steps: (Spacing, Spacing, Spacing),
+) {
+  grid = Grid {
+    ..grid_to(point(last.0, last.1, last.2), 1),
+    coarse: Steps { speed: steps.0, grip: steps.1, reaction: steps.2 },
+  }
+
+  first_round = next_round(grid, [])
+  expect grid.coarse_point_count() == first_round.size
+  for place in first_round {
+    expect place.speed % steps.0 == 0 or place.speed == last.0
+    expect place.grip % steps.1 == 0 or place.grip == last.1
+    expect place.reaction % steps.2 == 0 or place.reaction == last.2
+  }
 }
 
 test "retries come out of the budget, ahead of new points" {

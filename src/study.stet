@@ -62,7 +62,18 @@ pub fn Range.value_at(self, position: Size) -> Text { amount_text(@from + @fine_
 
 pub fn amount_text(amount: Amount) -> Text { amount.text().without_trailing_zeros() }
 
+// The axis runs from one end of the range to the other, with its coarse lines a coarse step apart.
+spec fn is_axis_of(span: Span, step: Step, range: Range) -> Bool {
+  span.low == 0
+    and range.from.units + span.high * range.fine_step.units == range.to.units
+    and step * range.fine_step.units == range.coarse_step.units
+}
+
 pub fn Study.grid(self) -> Grid {
+  claim is_axis_of(result.whole.speed, result.coarse.speed, @speed)
+  claim is_axis_of(result.whole.grip, result.coarse.grip, @grip)
+  claim is_axis_of(result.whole.reaction, result.coarse.reaction, @reaction)
+
   Grid {
     whole: Cell { speed: @speed.span(), grip: @grip.span(), reaction: @reaction.span() },
     coarse: Steps { speed: @speed.step(), grip: @grip.step(), reaction: @reaction.step() },

@@ -1,4 +1,4 @@
-import ./helpers { line_study, point }
+import ./helpers { box_study, line_study, point }
 
 // Returns why the study is refused once `before` is replaced with `after`.
 fn refusal(before: Str, after: Str) -> Text {
@@ -11,6 +11,20 @@ test "a study gives its grid, and the values at each point" {
   expect study.grid().whole.speed == Span { low: 0, high: 8 } and study.grid().coarse.speed == 4
   expect study.scenario_at(point(3)) == Scenario { speed: "55", grip: "0.7", reaction: "1" }
   expect study.timeout_seconds == 30s and study.attempts == 3
+}
+
+test "each axis of the grid comes from its own range" {
+  study = read(box_study)
+  expect study.grid() == Grid {
+    whole: Cell {
+      speed: Span { low: 0, high: 4 },
+      grip: Span { low: 0, high: 3 },
+      reaction: Span { low: 0, high: 2 },
+    },
+    coarse: Steps { speed: 2, grip: 3, reaction: 2 },
+  }
+
+  expect study.scenario_at(point(3, 1, 2)) == Scenario { speed: "70", grip: "0.6", reaction: "2" }
 }
 
 test "values don't drift as floats would" {
