@@ -1,4 +1,5 @@
 // These tests run the real main on a simulated machine.
+import csv
 import exec { Script }
 import tasks
 import server/scenarios { CommandResult, read_file, run_command, start_command, write_file }
@@ -88,6 +89,7 @@ test "a simulator that stops starting leaves reports that say so" {
     result = run_command(command)
     expect result.exit_code == 1 and result.stdout.starts_with("Incomplete: the simulator couldn't")
     expect rows_of("matches.csv").size == 3
+    expect (read_file("out/journal.jsonl") else "").contains(`"event":"not_started","speed":"45"`)
   })
 }
 
@@ -102,6 +104,11 @@ test "whatever fails, every launch is on the record and no match is ruled out" {
     if read_file("out/summary.txt") is none { return }
 
     expect Exec.calls.size <= rows_of("runs.csv").size <= 20
+    expect journal.lines().size == 2 * rows_of("runs.csv").size
+    for row in csv.rows(read_file("out/runs.csv") else "", ',')[1..] {
+      expect journal.contains("\"event\":\"{row[5]}\",\"speed\":\"{row[1]}\"")
+    }
+
     for row in rows_of("resolved.csv").filter(row => row.ends_with("ruled_out")) {
       expect row.starts_with("40,45,") or row.starts_with("75,80,")
     }

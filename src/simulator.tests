@@ -5,9 +5,9 @@ with Exec, Scripts = FakeExec.new(), Net = FakeStreams.new()
 
 const too_long = `{"skid": 99}`
 
-fn play(script: Script) -> Run {
+fn play(script: Script, source: Str = line_study) -> Run {
   Exec.register("sim", script)
-  given = study.read(line_study)
+  given = study.read(source)
   launch("sim", given, given.scenario_at(point(1)))
 }
 
@@ -31,6 +31,18 @@ test "a simulator that hangs is killed, even if it has answered and ignores sign
 test "what a simulator printed before it hung is kept" {
   expect play(Script { steps: [:stdout("step 1"), :stderr("stuck"), :sleep(24h)] })
     == Run { outcome: :hung, output: "step 1", errors: "stuck" }
+}
+
+test "a run has hung only once it's past the study's timeout" {
+  expect play(Script { steps: [:sleep(29s), :stdout(too_long)] }).outcome is :answered(_)
+  expect play(Script { steps: [:sleep(31s), :stdout(too_long)] }).outcome == :hung
+}
+
+test "the study sets how much a run may print" {
+  source = line_study.replace(`"budget"`, `"max_output_bytes": 12, "budget"`)
+  expect play(Script { steps: [:stdout(too_long)] }, source).outcome is :answered(_)
+  expect play(Script { steps: [:stdout(too_long + " ")] }, source).outcome
+    == :failed("it printed more than max_output_bytes")
 }
 
 test "no output, or too much, is a failure" {

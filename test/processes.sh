@@ -55,6 +55,11 @@ expect_equal "$(cut -d, -f2,5-7 whole/runs.csv)" "speed,attempt,result,why
 5,1,failed,it printed more than max_output_bytes
 6,1,matches,"
 expect_equal "$(wc -l < launches)" 8
+
+# What a run printed is kept though it was killed, with a mark for each byte that isn't UTF-8.
+expect_equal "$(grep -cF '"stdout":"{\"skid\": 99}\n"' whole/journal.jsonl)" 1
+expect_equal "$(grep -cF "$(printf '"stderr":"\357\277\275')" whole/journal.jsonl)" 1
+
 expect_equal "$(grep -c failed_run whole/unresolved.csv)" 5
 expect_none_lingering
 
