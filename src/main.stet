@@ -20,6 +20,9 @@ claim never uses sweep.Sweep.run_once except [sweep.Sweep.run]
 // Nothing else adds a line to the journal.
 claim never uses journal.Journal.append except [sweep.Sweep.run_once]
 
+// Reports are only saved for a sweep that returned, which it doesn't if it lost a journal line.
+claim before save_reports(_, _, _, _) { sweep.Sweep.run returned _ }
+
 // Finds the speeds, grips and reaction times at which a simulated crash fits the evidence.
 data Options {
   study: cli.File,
