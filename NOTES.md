@@ -38,5 +38,6 @@
   and reports. Carrying on would make the results depend on the machine.
 - If the journal can't be written, the sweep stops with no reports. A line that was cut short stays
   in the journal, and the next one begins on a line of its own.
+- The journal keeps up to `max_output_bytes` of each stream, with U+FFFD for bytes that aren't UTF-8.
 - A range can't be negative, and a study with an unknown field is refused.
 - A sweep that was stopped can't be resumed. It's run again, into a new folder.

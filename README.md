@@ -47,7 +47,7 @@ failed run. Copies run at once in the same working folder, so they mustn't share
 | unresolved.csv | Regions that are a `boundary` (their samples disagree, down to the fine steps), have a `failed_run`, or are `unfinished` (they need more runs). |
 | resolved.csv | Regions that are `matches` (every sample fits) or `ruled_out` (every sample misses the same measurement on the same side). |
 | runs.csv | Every run, with its simulated values and why it contradicts or failed. |
-| journal.jsonl | The start and end of each run as it happened, with all that it printed. It survives a kill. |
+| journal.jsonl | The start and end of each run as it happened, with what it printed. It survives a kill. |
 | study.json, summary.txt | A copy of the input, and what was printed. Without summary.txt, the sweep was cut off before it saved its reports. |
 
 The other side can repeat the sweep with any `--jobs`. If the simulator gives the same answers, every
@@ -58,20 +58,51 @@ rises and falls again inside one cell, a match there can be missed. Choose coars
 the simulator's values change steadily.
 
 ## What's proved
+The proofs don't show that a sweep ends, or that it never panics.
+
+**Answers**
+- A run is an answer just when the simulator exited with 0, all its output was read, and that has a
+  number for every measurement.
+- A value is called too low only if it's below `measured - tolerance`, too high only if it's above
+  `measured + tolerance`, and within only if it's neither. That's proved of the value and the limits
+  as floats. Turning their digits into floats is only tested.
+
+**Regions,** for any set of samples
+- The grid reaches both ends of each range, and the regions cover every point of it. None is wider
+  than the coarse steps.
 - A region is ruled out only if all its corners were run, and every sample in it or on its border
-  has an answer with a value that was found to be out of tolerance. So a failed, hung or matching
-  sample is never in a region that's ruled out. Likewise, every sample in a matching region fits.
-- The regions cover every point of the fine grid.
-- A run is an answer only if the simulator exited with 0 and all its output was read.
-- The planner never hands out a point that has a result, or the same point twice in a batch. A point
-  is retried only after a hang.
-- A sweep that gets as far as its reports has launched no more simulators than its budget.
-- No simulator is launched until its start has been written to the journal and synced.
+  misses the same measurement on the same side. So a failed, hung or matching sample is never in a
+  region that's ruled out. Likewise, every sample in a matching region fits.
+- If, inside a region, each simulated value only rises or only falls along each axis, then that goes
+  for the grid points that weren't run too: none that fits is ruled out, and none that misses is in
+  a matching region. Nothing checks that your simulator is that steady.
+- A cell whose answers disagree is split down to the fine steps, or else listed as `unfinished`. One
+  whose answers agree isn't split below the coarse grid.
+- A `boundary` has answers that disagree, and is at most one fine step wide. A `failed_run` has a
+  sample with no answer, and an `unfinished` region needs a point that hasn't been run.
+
+**Runs,** in a sweep that gets as far as its reports
+- It has launched no more simulators than its budget, and its count of runs is the number launched.
+- No point is handed out twice, and a point is retried only after a hang. Each point's result is what
+  its own last run gave, and is never replaced or dropped.
+- Unless it's stopped early, it ends only when its budget is spent or no region is unfinished.
+- Two sweeps of a study that get the same answer to each attempt at each point make the same runs, and
+  list them in the same order, whatever `--jobs` is and whatever order the runs finish in. This leaves
+  out a sweep that's stopped by a signal, or by a simulator that can't start.
+
+**The journal**
+- No simulator is launched until its start has been written and synced.
+- Each launch is followed by a closing line, which is synced too. If that can't be written, the sweep
+  saves no reports. A kill can still come between the two lines.
+- Both lines have the run's speed, grip, reaction time and attempt, and the closing one has what was
+  read of its output. The word and the reason for how it ended are only tested.
 
 ## What's only tested
-- The same points are chosen whatever order the runs finish in. The planner is compared with a model
-  that makes one run at a time, and the program is run with random delays and different `--jobs`.
-- Which cells are subdivided, and that the samples of a ruled-out region miss on the same side. The
-  example is compared with a calculation at every point of its fine grid.
-- Reading the study, comparing a value with its tolerance, and what the reports and the journal say.
-- Killing simulators that hang, signals, and failures of the disk.
+- What the CSV files and the summary say, and that they're made from the sweep's samples and regions.
+  The whole program is run with generated hangs and crashes, and the journal, the runs, the matches and
+  the summary are compared with what the simulator was asked and what it said.
+- Reading the study, writing a grid point in its units, and giving those numbers to the simulator.
+- Where a cell is cut, that the largest cells come first, and that a larger budget only adds points.
+  The example is compared with a calculation at every point of its fine grid.
+- Killing simulators that hang, signals, and failures of the disk, including that the journal's lines
+  can be read after one.
