@@ -133,6 +133,4 @@ proof fn drops_the_first(waiting: [Point], sampled: Map<Point, Sample>, count: I
   require 0 <= count <= waiting.size
   require every at, point in waiting { sampled.has(point) == (at < count) }
   claim waiting.filter(point => not sampled.has(point)) == waiting[count..]
-
-  filter_all(waiting[count..], point => not sampled.has(point))
 }

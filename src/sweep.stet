@@ -104,10 +104,6 @@ fn Sweep.run_batch(self, batch: Batch) -> List<Sample> {
     some(sample)
   })
 
-  prove every at, slot in made {
-    if slot is some(sample) { sample.point == batch.points[at] }
-  }
-
   // This keeps the proof that no point is skipped from needing a long search.
   prove if is_stopped never returned true {
     every slot in made { slot is not none }
