@@ -2,7 +2,9 @@
 import csv
 import exec { Script }
 import tasks
-import server/scenarios { CommandResult, read_file, run_command, start_command, write_file }
+import server/scenarios {
+  CommandResult, main_host, read_file, run_command, start_command, write_file,
+}
 import ./helpers { line_study }
 
 const command = "study.json --simulator sim --out out"
@@ -80,6 +82,29 @@ test "of two sweeps that start into one folder, only one runs" {
   with_simulator(() => {
     results = simulate(only: [], () => tasks.map_index(2, _ => run_command(command)))
     expect results.map(result => result.exit_code).sorted() == [0, 2] and Exec.calls.size == 7
+  })
+}
+
+test "a sweep whose folder is moved reports there, and leaves the next sweep's record alone" {
+  with_simulator(() => {
+    Exec.register("sim", Script { steps: [:sleep(20s), :stdout(`{"skid": 8}`)] }, ["40"])
+    write_file("next.json", line_study.replace(`"from": 40`, `"from": 80`))
+    first = start_command(command)
+    _ = tasks.sleep(5s)
+    main_host().edit_disk(disk => {
+      with Fs, Disk, FileInfo, FileControl = edit disk {
+        expect Fs.rename(:path("out"), :path("moved")) is :done
+      }
+    })
+
+    next = run_command("next.json --simulator sim --out out")
+    expect next.exit_code == 0 and first.wait_for_exit(1m) == 0
+    expect rows_of("runs.csv") == ["1,80,0.7,1,1,contradicts,skid too high,16"]
+    expect read_file("out/summary.txt") == next.stdout
+    expect read_file("moved/summary.txt") == first.stdout()
+    for name in ["runs.csv", "matches.csv", "resolved.csv", "unresolved.csv"] {
+      expect read_file("moved/{name}") is not none
+    }
   })
 }
 
