@@ -20,6 +20,10 @@ claim never uses sweep.Sweep.run_once except [sweep.Sweep.run]
 // Nothing else adds a line to the journal.
 claim never uses journal.Journal.append except [sweep.Sweep.run_once]
 
+// Once a sweep has begun, it writes only through what it opened then. By the time it ends, the name
+// of its folder may belong to another sweep.
+claim never uses files except [prepare, journal.Journal.append, io.Folder.save, simulator.launch]
+
 // Reports are only saved for a sweep that returned, which it doesn't if it lost a journal line.
 claim before save_reports(_, _, _, _) { sweep.Sweep.run returned _ }
 
