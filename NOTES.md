@@ -40,4 +40,5 @@
   in the journal, and the next one begins on a line of its own.
 - The journal keeps up to `max_output_bytes` of each stream, with U+FFFD for bytes that aren't UTF-8.
 - A range can't be negative, and a study with an unknown field is refused.
+- If the results folder is renamed during a sweep, the reports follow it.
 - A sweep that was stopped can't be resumed. It's run again, into a new folder.

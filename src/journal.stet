@@ -21,7 +21,7 @@ data Entry is Json {
 // The file stays open, so that running out of descriptors can't keep a run off the record.
 pub type Journal { file: io.File }
 
-pub fn Journal.create(path: Path) -> Journal { Journal { file: io.open_to_write(path) } }
+pub fn Journal.new(take file: io.File) -> Journal { Journal { file } }
 
 pub fn Journal.note_start(self, scenario: Scenario, attempt: Int) {
   claim if succeeds { io.File.add returned _ and io.File.sync returned _ }

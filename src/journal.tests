@@ -12,7 +12,7 @@ fn entries() -> List<Entry?> {
 
 test "a run's two lines give its scenario and attempt, how it ended and all that it printed" {
   sim.set_max_delay(0ms)
-  journal = Journal.create("journal")
+  journal = Journal.new(io.open_to_write("journal"))
   journal.note_start(at_speed(40), 2)
   started = Clock.now()
   _ = tasks.sleep(5s)
@@ -29,7 +29,7 @@ test "a run's two lines give its scenario and attempt, how it ended and all that
 }
 
 test "a line that didn't fit on the disk doesn't spoil the next" {
-  journal = Journal.create("journal")
+  journal = Journal.new(io.open_to_write("journal"))
   Disk.free_bytes = 1000
   noisy = Run { outcome: :hung, output: "x".repeat(2000), errors: "" }
   expect journal.note_end(at_speed(40), 1, noisy) fails io.Error { reason: :full, .. }
@@ -40,7 +40,7 @@ test "a line that didn't fit on the disk doesn't spoil the next" {
 }
 
 test "whatever fails, each line that was saved survives a power cut" {
-  journal = Journal.create("journal")
+  journal = Journal.new(io.open_to_write("journal"))
   saved = simulate(() => tasks.map_index(3, speed => {
     journal.note_start(at_speed(speed), 1) catch _ { return none }
     some(speed)

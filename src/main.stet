@@ -51,7 +51,7 @@ const time_to_stop = 2m
 data Refused { why: Text }
 
 // Checks everything that can be checked before the first run, and then claims the folder.
-fn prepare(options: Options) -> Sweep {
+fn prepare(options: Options) -> (Sweep, io.Folder) {
   source = io.read(options.study.path())
   given = study.read(source) catch e { fail Refused { why: "{options.study.text()}: {e.why}" } }
   program = options.simulator.setting()
@@ -60,34 +60,29 @@ fn prepare(options: Options) -> Sweep {
   }
 
   // An earlier sweep's record is never replaced. If two start at once, only one can save its study.
-  out = options.out.path()
-  io.make_folders(out)
-  if not io.list_names(out).is_empty() { fail Refused { why: "{options.out.text()} isn't empty" } }
-  io.save_new("{out}/study.json", source)
-  Sweep {
-    study: given,
-    program,
-    journal: Journal.create("{out}/journal.jsonl"),
-    jobs: options.jobs,
-  }
+  out = io.Folder.open_or_create(options.out.path())
+  if not out.list_names().is_empty() { fail Refused { why: "{options.out.text()} isn't empty" } }
+  out.save_new("study.json", source)
+  record = Journal.new(out.open_to_write("journal.jsonl"))
+  (Sweep { study: given, program, journal: record, jobs: options.jobs }, out)
 }
 
 // Returns the summary. That's saved last, so a folder that has one has all the other reports.
-fn save_reports(out: Path, given: Study, progress: Plan, ending: Ending) -> Text {
+fn save_reports(out: io.Folder, given: Study, progress: Plan, ending: Ending) -> Text {
   samples = progress.samples()
   regions = progress.regions()
   resolved = regions.filter(region => region.verdict.is_resolved)
   unresolved = regions.filter(region => not region.verdict.is_resolved)
-  io.save("{out}/runs.csv", tables.runs(given, samples))
-  io.save("{out}/matches.csv", tables.matches(given, samples))
-  io.save("{out}/resolved.csv", tables.regions(given, resolved))
-  io.save("{out}/unresolved.csv", tables.regions(given, unresolved))
+  out.save("runs.csv", tables.runs(given, samples))
+  out.save("matches.csv", tables.matches(given, samples))
+  out.save("resolved.csv", tables.regions(given, resolved))
+  out.save("unresolved.csv", tables.regions(given, unresolved))
   text = summary.describe(given, ending, samples, regions)
-  io.save("{out}/summary.txt", text)
+  out.save("summary.txt", text)
   text
 }
 
-fn sweep_and_report(work: Sweep, out: Path) -> u8 {
+fn sweep_and_report(work: Sweep, out: io.Folder) -> u8 {
   (progress, ending) = work.run()
 
   // A signal cancels this task, and the runs that were made by then still have to be reported.
@@ -101,14 +96,13 @@ fn report_error(exit_code: u8, message: Str) -> u8 {
 
 fn main() -> u8 {
   options = cli.read<Options>("sweep") catch e { return cli.report(e) }
-  work = prepare(options) catch e {
+  (work, out) = prepare(options) catch e {
     return match e {
       Refused(refused) => report_error(2, refused.why)
       io.Error(error) => report_error(2, "{error}")
     }
   }
 
-  out = options.out.path()
   (exit_code, received) = sockets.until_signal([:int, :term, :hup], time_to_stop, () => {
     sweep_and_report(work, out) catch e { report_error(1, "{e}") }
   })

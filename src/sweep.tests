@@ -22,7 +22,12 @@ fn answer_all() {
 
 fn sweep(jobs: Int, budget: Size = 20) -> (Plan, Ending) {
   given = Study { ..study.read(line_study), budget }
-  Sweep { study: given, program: "sim", journal: Journal.create("journal"), jobs }.run()
+  Sweep {
+    study: given,
+    program: "sim",
+    journal: Journal.new(io.open_to_write("journal")),
+    jobs,
+  }.run()
 }
 
 // Lists each sample's speed and result, with a + for each retry.
