@@ -51,6 +51,16 @@ test "a sweep writes its matches, its regions and all its runs" {
   })
 }
 
+test "the summary says that the budget ran out if it left no room to retry a hang" {
+  with_simulator(() => {
+    write_file("study.json", line_study.replace(`"budget": 20`, `"budget": 3`))
+    Exec.register("sim", Script { steps: [:stdout(`{"skid": 9}`)] }, ["60"])
+    Exec.register_once("sim", Script { steps: [:sleep(24h)] }, ["80"])
+    expect run_command(command).stdout.lines()[0]
+      == "The budget ran out before a run that hung could be retried."
+  })
+}
+
 test "a mistake in the input is refused before anything is run or written" {
   with_simulator(() => {
     Exec.only_scripts = true
