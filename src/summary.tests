@@ -1,5 +1,7 @@
+import ./evidence { Side }
 import ./grid { Cell, Span }
 import ./helpers { answer, box_study, line_study, point }
+import ./plan { Plan }
 import ./samples { Outcome }
 
 // Describes a sweep that has these outcomes at the speeds 40, 60 and 80.
@@ -36,6 +38,42 @@ test "a sweep that was stopped says so first" {
   stopped = after([], :interrupted)
   expect stopped.starts_with("Incomplete")
     and stopped.contains("Not ruled out: within speed 40 to 80")
+}
+
+type HangCount = Size where it <= 3
+
+// What the simulator does at one speed. It hangs at first, and then answers, or with none, crashes.
+data Behavior { hangs: HangCount, side: Side? }
+
+fn Behavior.sample(self, place: Point, attempts: Int) -> Sample {
+  if @hangs >= attempts {
+    return Sample { point: place, retries: attempts - 1, outcome: :hung }
+  }
+
+  outcome = if @side is some(side) { answer([side]) } else { Outcome.failed("it crashed") }
+  Sample { point: place, retries: @hangs, outcome }
+}
+
+fn sweep_of(given: Study, behaviors: [Behavior; 9]) -> Plan {
+  var progress = Plan.new(given.grid(), given.budget, given.attempts)
+  while progress.next_batch() is some(batch) {
+    progress.record(batch.points.map(place => behaviors[place.speed].sample(place, batch.attempts)))
+  }
+
+  progress
+}
+
+test "the budget is said to have run out just when a larger one would make more runs" (
+  behaviors: [Behavior; 9],
+) {
+  ample = Study { ..study.read(line_study), budget: 100 }
+  needed = sweep_of(ample, behaviors).spent
+  for budget in 3..=needed + 1 {
+    given = Study { ..ample, budget }
+    progress = sweep_of(given, behaviors)
+    text = describe(given, :finished, progress.samples(), progress.regions())
+    expect text.starts_with(if budget < needed { "The budget ran out" } else { "Nothing is left" })
+  }
 }
 
 // A region that's one fine step wide, starting at `corner`.
