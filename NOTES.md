@@ -30,6 +30,8 @@
   lowest speeds. So a larger budget only adds points to those of a smaller one.
 - Runs are made in batches, and a point that hangs holds up the next batch. Each point's retries are
   set aside in advance, so near the end of the budget fewer than `--jobs` may run at once.
+- The summary says that the budget ran out just when a larger one would make more runs. A hang that it
+  left no room to retry counts, though that point's regions are listed as `failed_run`.
 - A simulated value is compared to about 15 digits. One that's closer than that to a limit of its
   tolerance counts as within it, so rounding never rules a scenario out.
 - A run that crashes, prints no usable answer or leaves a process running for over a second has

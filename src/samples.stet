@@ -40,6 +40,10 @@ pub data Sample { point: Point, retries: Size = 0, outcome: Outcome }
 
 pub fn Sample.run_count(self) -> Int { @retries + 1 }
 
+pub fn Sample.is_due_a_retry(self, attempts: Int) -> Bool {
+  @outcome is :hung and @run_count() < attempts
+}
+
 pub fn Sample.is_answered(self) -> Bool { @outcome is :answered(_) }
 
 pub fn Sample.matches(self) -> Bool { @outcome.matches() }

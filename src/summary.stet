@@ -11,7 +11,7 @@ pub fn describe(study: Study, ending: Ending, samples: [Sample], regions: [Regio
   unanswered = samples.count(sample => not sample.is_answered())
   open = regions.filter(region => region.verdict is not :ruled_out)
   """
-    {headline(ending, regions)}
+    {headline(study, ending, samples, regions)}
     Runs: {samples.sum(sample => sample.run_count())} of a budget of {study.budget}
     Samples: {matching.size} matching, {contradicting} contradicting, {unanswered} with no answer
     Resolved regions: {tally(regions, is_resolved: true)}
@@ -22,12 +22,14 @@ pub fn describe(study: Study, ending: Ending, samples: [Sample], regions: [Regio
     """
 }
 
-fn headline(ending: Ending, regions: [Region]) -> Text {
+fn headline(study: Study, ending: Ending, samples: [Sample], regions: [Region]) -> Text {
   match ending {
     :interrupted => "Incomplete: the sweep was interrupted."
     :cannot_start(why) => "Incomplete: the simulator couldn't be started: {why}."
     :finished if regions.any(region => region.verdict is :unfinished) =>
       "The budget ran out with regions still to refine."
+    :finished if samples.any(sample => sample.is_due_a_retry(study.attempts)) =>
+      "The budget ran out before a run that hung could be retried."
     :finished if regions.any(region => region.verdict is :failed_run) =>
       "Nothing is left to refine, but some simulations failed."
     :finished => "Nothing is left to refine."

@@ -7,7 +7,11 @@ import ./samples { Outcome }
 // Describes a sweep that has these outcomes at the speeds 40, 60 and 80.
 fn after(outcomes: [Outcome], ending: Ending = :finished) -> Text {
   given = study.read(line_study)
-  made = List.filled_by(outcomes.size, at => Sample { point: point(4 * at), outcome: outcomes[at] })
+  made = List.filled_by(outcomes.size, at => {
+    retries = if outcomes[at] is :hung { given.attempts - 1 } else { 0 }
+    Sample { point: point(4 * at), retries, outcome: outcomes[at] }
+  })
+
   describe(given, ending, made, regions.survey(given.grid(), made))
 }
 
