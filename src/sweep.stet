@@ -37,6 +37,12 @@ pub fn Sweep.run(self) -> (Plan, Ending) {
     is_whole_sweep(terms, result.0.sampled.values())
   }
 
+  // That leaves out a sweep that's stopped, so it mustn't stop without cause.
+  claim if succeeds and result.1 is :interrupted { is_stopped returned true }
+  claim if succeeds and result.1 is :cannot_start(why) {
+    any _, sample in result.0.sampled { sample.outcome == :not_started(why) }
+  }
+
   var progress = Plan.new(@study.grid(), @study.budget, @study.attempts)
   while progress.next_batch() is some(batch) {
     invariant if is_stopped never returned true { progress.is_on_course() }
@@ -95,12 +101,17 @@ fn Sweep.run_batch(self, batch: Batch) -> List<Sample> {
     }
   }
 
+  // The other runs are stopped only for a simulator that couldn't start.
+  claim before stop_other_runs() {
+    any Sweep.run_point(_, _, _) returned sample { sample.outcome is :not_started(_) }
+  }
+
   made = tasks.map(batch.points, max_tasks: @jobs, point => {
     if is_stopped() { return none }
     sample = @run_point(point, batch.attempts)
 
     // A machine that's short of processes would otherwise make the results depend on --jobs.
-    if sample.outcome is :not_started(_) { tasks.cancel_siblings() }
+    if sample.outcome is :not_started(_) { stop_other_runs() }
     some(sample)
   })
 
@@ -199,6 +210,8 @@ fn Sweep.run_once(self, scenario: Scenario, attempt: Int) -> Outcome {
   run.outcome
 }
 
-// True after a signal, or once another point's simulator couldn't start. It's a function of its own
-// so that claims can name it.
+// This and is_stopped are functions of their own so that claims can name them.
+fn stop_other_runs() { tasks.cancel_siblings() }
+
+// True after a signal, or once another point's simulator couldn't start.
 fn is_stopped() -> Bool { tasks.is_canceled() }
