@@ -18,7 +18,8 @@ That prints:
     Not ruled out: within speed 60 to 100, grip 0.5 to 0.9, reaction 0.8 to 1.55
 
 It exits with 0 if it finished or spent its budget, even if some simulations failed, with 1 if it had
-to stop early, and with 2 if it refused its input. After Ctrl-C it reports the runs made so far.
+to stop early or couldn't write its reports, and with 2 if it refused its input. After Ctrl-C it
+reports the runs made so far, and then ends by that signal.
 
 ## The study
 [example/study.json](example/study.json) is a complete one. Its numbers are in the simulator's units,
@@ -55,7 +56,12 @@ file but the journal is the same, byte for byte.
 
 **A verdict speaks for a region's samples, and not for the points between them.** If a simulated value
 rises and falls again inside one cell, a match there can be missed. Choose coarse steps over which
-the simulator's values change steadily.
+the simulator's values change steadily, and repeat the sweep with smaller ones before you rely on
+what it rules out.
+
+That can happen with the example's own simulator, whose skid is longest when the car just reaches the
+van. With a skid of 29 ± 0.5 and a rest of 40 ± 2, the sweep prints `Not ruled out: none`. Halve the
+speed's coarse step, and it finds 17 matches.
 
 ## What's proved
 The proofs don't show that a sweep ends, or that it never panics.
@@ -82,10 +88,13 @@ The proofs don't show that a sweep ends, or that it never panics.
   sample with no answer, and an `unfinished` region needs a point that hasn't been run.
 
 **Runs,** in a sweep that gets as far as its reports
-- It has launched no more simulators than its budget, and its count of runs is the number launched.
+- It has launched no more simulators than its budget, and its count of runs is the number launched. A
+  launch counts even if the simulator couldn't start, or was stopped before it did.
 - No point is handed out twice, and a point is retried only after a hang. Each point's result is what
   its own last run gave, and is never replaced or dropped.
 - Unless it's stopped early, it ends only when its budget is spent or no region is unfinished.
+- It says that it was interrupted only if it was told to stop, and that a simulator couldn't start only
+  if one couldn't.
 - Two sweeps of a study that get the same answer to each attempt at each point make the same runs, and
   list them in the same order, whatever `--jobs` is and whatever order the runs finish in. This leaves
   out a sweep that's stopped by a signal, or by a simulator that can't start.
@@ -100,9 +109,10 @@ The proofs don't show that a sweep ends, or that it never panics.
 ## What's only tested
 - What the CSV files and the summary say, and that they're made from the sweep's samples and regions.
   The whole program is run with generated hangs and crashes, and the journal, the runs, the matches and
-  the summary are compared with what the simulator was asked and what it said.
+  the summary are compared with what the simulator was asked and what it said. Whether the summary says
+  that the budget ran out is compared with what a larger budget would do.
 - Reading the study, writing a grid point in its units, and giving those numbers to the simulator.
 - Where a cell is cut, that the largest cells come first, and that a larger budget only adds points.
   The example is compared with a calculation at every point of its fine grid.
-- Killing simulators that hang, signals, and failures of the disk, including that the journal's lines
-  can be read after one.
+- Killing simulators that hang, signals, a results folder that's renamed during the sweep, and
+  failures of the disk, including that the journal's lines can be read after one.
