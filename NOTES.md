@@ -1,26 +1,10 @@
 # Notes
 
 ## Open questions about the spec
-- **Is it enough that a cell's corners agree, to call it ruled out?** Here it is, since the spec
-  subdivides only cells whose corners disagree. But a value that peaks inside a cell can hide matches,
-  and the summary gives no warning. README.md has a case in which the example's simulator gives
-  `Not ruled out: none` though 17 grid points fit. The alternatives are a caveat in summary.txt, which
-  the other side may read alone, or spending leftover budget inside cells that agree.
-- **Should the record say which simulator was run?** Here it has neither its name nor a checksum, so
-  the other side can't tell from the results which one to repeat them with, or whether it was replaced
-  during the sweep.
-- **Does a retry count against the run budget?** Here it does, so the budget is a hard cap on
-  simulator processes. A hang is therefore one of the "answers": it uses up a run, and the sweep may
-  stop a point sooner. A hang that a retry mends changes nothing else.
-- **Do two corners disagree if one skids too short and the other too long?** Here they do, though
-  both contradict the evidence. A match probably lies between them, and with tight tolerances a
-  coarse grid would otherwise miss every match. Contradictions agree only if they all miss one same
-  measurement on the same side.
-- **Does a failed corner disagree with the others?** Here it doesn't, since it's no answer. Its cells
-  are unresolved, and are subdivided only if their answers disagree. Otherwise a range in which the
-  simulator hangs would draw the budget to itself. The cost is that one crash can hide every match: if
-  speed 40 is too short, 60 crashes and 80 is too long, the sweep ends there with its budget unspent,
-  and lists 40 to 80 as `failed_run`.
+- **What are the cells around a hang that the budget left no room to retry?** A hang counts as no
+  answer once its attempts are used up, and this one still has some. But a `failed_run` region has to
+  be at the fine steps, or have no answer at all. So here it counts as no answer, and a wider cell that
+  also has an answer is `unfinished`. No run depends on this, since the budget is spent by then.
 
 ## Rules that must always hold
 1. A failed simulation never rules a scenario out, and nor does one that was never run.
@@ -30,19 +14,37 @@
 5. The simulator is never launched more often than the budget allows.
 6. Given the same answers and budget, the same points are chosen, whatever order the runs finish in.
 7. Every run is on the record for the other side, including those that hung, failed or were stopped.
+8. One point's hang or crash never stops another's run.
+9. The search around failed runs takes only the budget that the coarse grid and the disagreements
+   found so far have left. If every point has an answer, it makes no run.
 
 ## Other rules
-- A cell is judged by all the samples on its border as well as its corners. A neighbor's sample can
-  reopen it, and a failed one leaves it unresolved.
+- A cell is judged by all the samples on its border as well as its corners, so a neighbor's sample can
+  reopen it.
+- Contradictions agree only if they all miss one same measurement on the same side, so too short and
+  too long disagree. A cell whose samples all have answers that agree isn't split.
+- A cell is also halved, down to the fine steps, if it has both an answer and a point with no answer.
+  It's `unfinished` while it needs runs for that. A cell with no answer at all isn't split.
+- Cells that are split only for that reason wait. A round takes them only if no other cell needs a
+  run, and then takes them all. Any disagreement that turns up has the next round.
 - A cell is halved along every axis that's wider than its fine step. If the coarse step doesn't divide
   a range, the last coarse cell is narrower.
 - Refining goes round by round, and within a round the largest cells come first, then roughly the
   lowest speeds. So a larger budget only adds points to those of a smaller one.
+- A retry counts against the budget. A hang that a retry mends changes nothing else.
 - Runs are made in batches, and a point that hangs holds up the next batch. Each point's retries are
   set aside in advance, so at most one point runs at once for every `attempts` runs that are left. If
   `attempts` is as large as the budget, the whole sweep runs one at a time, whatever `--jobs` is.
 - The summary says that the budget ran out just when a larger one would make more runs. A hang that it
-  left no room to retry counts, though that point's regions are listed as `failed_run`.
+  left no room to retry counts, even if no region is `unfinished`.
+- If any region is ruled out, the summary's eighth line cautions that a match can hide between samples.
+  It gives the greatest width of a ruled-out region along each axis that isn't fixed, and is left out
+  if all three are.
+- simulator.json is saved before the first run. Its checksum is null if the program's name has no
+  slash or the file can't be read, and the sweep goes ahead.
+- A checksum is taken again when the sweep ends, even if it's stopped early. If it differs or can't be
+  taken, the reports are saved, the summary ends with a warning, and the exit code is 1. A signal
+  still ends the program by that signal.
 - A simulated value is compared to about 15 digits. One that's closer than that to a limit of its
   tolerance counts as within it, so rounding never rules a scenario out.
 - A run that crashes, prints no usable answer or leaves a process running for over a second has
@@ -51,8 +53,8 @@
   pipe holds has to wait for the sweep, and may then count as hung.
 - If the simulator can't be started, as when `--jobs` is more than the machine allows, the sweep stops
   and reports. Carrying on would make the results depend on the machine.
-- If the journal can't be written, the sweep stops with no reports. A line that was cut short stays
-  in the journal, and the next one begins on a line of its own.
+- If the journal can't be written, the sweep stops with no reports, and so with no second checksum. A
+  line that was cut short stays in the journal, and the next one begins on a line of its own.
 - The journal keeps up to `max_output_bytes` of each stream, with U+FFFD for bytes that aren't UTF-8.
 - A range can't be negative, and a study with an unknown field is refused.
 - If the results folder is renamed during a sweep, the reports follow it.
