@@ -47,6 +47,9 @@ spec fn is_record_of(run: Run, ran: exec.RunResult, study: Study) -> Bool {
 fn outcome_of(ran: exec.RunResult, measurements: [evidence.Measurement]) -> Outcome {
   claim if result is :answered(_) { ran.status is :exited(0) and ran.complete }
   claim (result is :hung) == (ran.status is :timed_out)
+
+  // This stops the other runs, so a simulator that ran is never taken for one that couldn't start.
+  claim if result is :not_started(_) { ran.status is :not_runnable | :failed(_) }
   claim if result is :answered(readings) {
     evidence.compare(measurements, ran.unchecked_output) == readings
   }

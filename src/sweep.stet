@@ -1,4 +1,6 @@
 // Carries out a plan, with several simulators running at once.
+import exec
+import io
 import system
 import tasks
 import ./grid { Point, has_no_repeats }
@@ -42,6 +44,18 @@ pub fn Sweep.run(self) -> (Plan, Ending) {
   claim if succeeds and result.1 is :cannot_start(why) {
     any _, sample in result.0.sampled { sample.outcome == :not_started(why) }
   }
+
+  // One point's hang or crash never stops another's run. Nothing here races a task or gives it a
+  // deadline, and only stop_other_runs cancels one. Sweep.run_batch says when it may.
+  claim never uses stop_other_runs except [Sweep.run_batch]
+  claim never uses tasks except [
+    stop_other_runs,
+    tasks.map,
+    tasks.is_canceled,
+    tasks.uncanceled,
+    exec.run,
+    io.File.sync,
+  ]
 
   var progress = Plan.new(@study.grid(), @study.budget, @study.attempts)
   while progress.next_batch() is some(batch) {
@@ -107,6 +121,9 @@ fn Sweep.run_batch(self, batch: Batch) -> List<Sample> {
   }
 
   made = tasks.map(batch.points, max_tasks: @jobs, point => {
+    // A task that fails cancels the others too, so only the journal may make it fail.
+    claim if fails { Journal.note_start failed or Journal.note_end failed }
+
     if is_stopped() { return none }
     sample = @run_point(point, batch.attempts)
 

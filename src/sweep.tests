@@ -21,7 +21,10 @@ fn answer_all() {
 }
 
 fn sweep(jobs: Int, budget: Size = 20) -> (Plan, Ending) {
-  given = Study { ..study.read(line_study), budget }
+  sweep_study(Study { ..study.read(line_study), budget }, jobs)
+}
+
+fn sweep_study(given: Study, jobs: Int) -> (Plan, Ending) {
   Sweep {
     study: given,
     program: "sim",
@@ -83,6 +86,26 @@ test "the same points are chosen whatever order the runs finish in" (delays: [u8
   expect describe(progress)
     == "40 contradicts, 60 matches, 80+ contradicts, 50+ matches, 70 matches, 45 contradicts"
   expect Exec.calls.size == 8
+}
+
+const troubles: List<Script> = [
+  hang,
+  Script { steps: [:sleep(24h)], ignores_signals: true },
+  Script { steps: [:sleep(10s)], code: 3 },
+  Script { steps: [:sleep(10s), :stdout("no JSON")] },
+  Script { steps: [:sleep(10s), :stdout(" ".repeat(101))] },
+]
+
+// The other speeds take 23 s each, so whenever 40 hangs or crashes, one of them is under way and
+// more are waiting for their turn.
+test "one point's hang or crash never stops another's run" {
+  for speed in 45..=80 by 5 { answer_after(23s, speed) }
+  Exec.register("sim", troubles[each(0..troubles.size)], ["40"])
+  source = line_study.replace(`"coarse_step": 20`, `"coarse_step": 5`)
+  given = Study { ..study.read(source), budget: 99, attempts: each(1, 3), max_output_bytes: 100 }
+  (progress, ending) = sweep_study(given, jobs: 2)
+  expect progress.samples().map(sample => sample.is_answered()) == [false] + List.filled(8, true)
+  expect ending == :finished and Exec.calls.count(call => call[1] != "40") == 8
 }
 
 test "a simulator that can't start stops the sweep, and the others with it" {

@@ -1,0 +1,52 @@
+// The owner's cases, each with all that it prints.
+import exec { Script }
+import server/scenarios { CommandResult, run_command, write_file }
+import ./helpers { line_study }
+import ./main
+
+with scenarios
+
+// The skids from 13.5 to 14.5 match.
+const narrow_study = line_study.replace(`12, "tolerance": 2.5`, `14, "tolerance": 0.5`)
+
+fn skid_of(metres: Int, delay: Duration = 0s) -> Script {
+  Script { steps: [:sleep(delay), :stdout("\{\"skid\": {metres}}\n")] }
+}
+
+fn at_speed(speed: Int, script: Script) { Exec.register("sh", script, ["{speed}"]) }
+
+// Unless the scene says otherwise, the skid is a fifth of the speed.
+fn with_simulator(scene: fn()) {
+  scenarios.run(main.main, autostart: false, () => {
+    for speed in 40..=80 by 5 { at_speed(speed, skid_of(speed / 5)) }
+    scene()
+  })
+}
+
+fn expect_summary(source: Str, stdout: Str, jobs: Int = 4) {
+  write_file("study.json", source)
+  expect run_command("study.json --simulator sh --out out --jobs {jobs}")
+    == CommandResult { stdout }
+}
+
+test "a point that hangs for good doesn't cost the match that's running beside it" {
+  with_simulator(() => {
+    at_speed(40, Script { steps: [:sleep(30s)] })
+    at_speed(60, skid_of(12, 2s))
+    at_speed(80, skid_of(14, 2s))
+    source = narrow_study
+      .replace(`"fine_step": 5`, `"fine_step": 20`)
+      .replace(`"timeout_seconds": 30`, `"timeout_seconds": 3, "attempts": 1`)
+    summary = """
+      Nothing is left to refine, but some simulations failed.
+      Runs: 3 of a budget of 20
+      Samples: 1 matching, 1 contradicting, 1 with no answer
+      Resolved regions: 0 matches, 0 ruled_out
+      Unresolved regions: 1 boundary, 1 failed_run, 0 unfinished
+      Matching samples: within speed 80, grip 0.7, reaction 1
+      Not ruled out: within speed 40 to 80, grip 0.7, reaction 1
+
+      """
+    expect_summary(source, summary, jobs: 2)
+  })
+}
