@@ -4,7 +4,8 @@
 - **What are the cells around a hang that the budget left no room to retry?** A hang counts as no
   answer once its attempts are used up, and this one still has some. But a `failed_run` region has to
   be at the fine steps, or have no answer at all. So here it counts as no answer, and a wider cell that
-  also has an answer is `unfinished`. No run depends on this, since the budget is spent by then.
+  also has an answer is `unfinished`. The summary then says that the budget ran out "with regions still
+  to refine". No run depends on this, since the budget is spent by then.
 
 ## Rules that must always hold
 1. A failed simulation never rules a scenario out, and nor does one that was never run.

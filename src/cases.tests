@@ -9,6 +9,8 @@ with scenarios
 // The skids from 13.5 to 14.5 match.
 const narrow_study = line_study.replace(`12, "tolerance": 2.5`, `14, "tolerance": 0.5`)
 
+const crash = Script { code: 3 }
+
 fn skid_of(metres: Int, delay: Duration = 0s) -> Script {
   Script { steps: [:sleep(delay), :stdout("\{\"skid\": {metres}}\n")] }
 }
@@ -27,6 +29,57 @@ fn expect_summary(source: Str, stdout: Str, jobs: Int = 4) {
   write_file("study.json", source)
   expect run_command("study.json --simulator sh --out out --jobs {jobs}")
     == CommandResult { stdout }
+}
+
+test "a crash between too short and too long doesn't hide the match" {
+  with_simulator(() => {
+    at_speed(60, crash)
+    summary = """
+      Nothing is left to refine, but some simulations failed.
+      Runs: 8 of a budget of 20
+      Samples: 1 matching, 6 contradicting, 1 with no answer
+      Resolved regions: 0 matches, 3 ruled_out
+      Unresolved regions: 2 boundary, 2 failed_run, 0 unfinished
+      Matching samples: within speed 70, grip 0.7, reaction 1
+      Not ruled out: within speed 55 to 75, grip 0.7, reaction 1
+
+      """
+    expect_summary(narrow_study, summary)
+  })
+}
+
+test "cells around a crash are unfinished if the budget runs out" {
+  with_simulator(() => {
+    at_speed(60, crash)
+    summary = """
+      The budget ran out with regions still to refine.
+      Runs: 6 of a budget of 6
+      Samples: 1 matching, 4 contradicting, 1 with no answer
+      Resolved regions: 0 matches, 2 ruled_out
+      Unresolved regions: 1 boundary, 0 failed_run, 2 unfinished
+      Matching samples: within speed 70, grip 0.7, reaction 1
+      Not ruled out: within speed 50 to 75, grip 0.7, reaction 1
+
+      """
+    expect_summary(narrow_study.replace(`"budget": 20`, `"budget": 6`), summary)
+  })
+}
+
+test "a cell with no answer at all isn't split" {
+  with_simulator(() => {
+    for speed in 60..=80 by 5 { at_speed(speed, crash) }
+    summary = """
+      Nothing is left to refine, but some simulations failed.
+      Runs: 5 of a budget of 20
+      Samples: 0 matching, 3 contradicting, 2 with no answer
+      Resolved regions: 0 matches, 2 ruled_out
+      Unresolved regions: 0 boundary, 2 failed_run, 0 unfinished
+      Matching samples: none
+      Not ruled out: within speed 55 to 80, grip 0.7, reaction 1
+
+      """
+    expect_summary(narrow_study, summary)
+  })
 }
 
 test "a point that hangs for good doesn't cost the match that's running beside it" {

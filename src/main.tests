@@ -53,11 +53,16 @@ test "a sweep writes its matches, its regions and all its runs" {
 
 test "the summary says that the budget ran out if it left no room to retry a hang" {
   with_simulator(() => {
-    write_file("study.json", line_study.replace(`"budget": 20`, `"budget": 3`))
+    // The cell beside the hang is unfinished, unless it's at the fine steps already.
+    (fine_step, headline): (Int, Str) = each(
+      (20, "The budget ran out before a run that hung could be retried."),
+      (5, "The budget ran out with regions still to refine."),
+    )
+    source = line_study.replace(`"fine_step": 5`, "\"fine_step\": {fine_step}")
+    write_file("study.json", source.replace(`"budget": 20`, `"budget": 3`))
     Exec.register("sim", Script { steps: [:stdout(`{"skid": 9}`)] }, ["60"])
     Exec.register_once("sim", Script { steps: [:sleep(24h)] }, ["80"])
-    expect run_command(command).stdout.lines()[0]
-      == "The budget ran out before a run that hung could be retried."
+    expect run_command(command).stdout.lines()[0] == headline
   })
 }
 

@@ -119,16 +119,29 @@ fn next_round(grid: Grid, samples: [Sample]) -> List<Point> {
     every sample in samples { sample.point != point }
   }
 
-  // A round has all the points that the unfinished regions want, and no others.
+  // A round has all the points that the regions which are due want, and no others.
   claim every point: Point {
     result.has(point) == any region in survey(grid, samples) {
-      region.verdict is :unfinished and region.wanted.has(point)
+      is_due(region, survey(grid, samples)) and region.wanted.has(point)
     }
   }
 
+  // No region waits for good.
+  claim if result.is_empty() {
+    every region in survey(grid, samples) { region.verdict is not :unfinished }
+  }
+
   unfinished = survey(grid, samples).filter(region => region.verdict is :unfinished)
-  Set.of(unfinished.sorted_by(region => -extent(region.cell)).flat_map(region => region.wanted))
-    .keys()
+  can_all_wait = unfinished.all(region => region.can_wait)
+  due = unfinished.filter(region => can_all_wait or not region.can_wait)
+  Set.of(due.sorted_by(region => -extent(region.cell)).flat_map(region => region.wanted)).keys()
+}
+
+// A region that can wait is taken only if no other kind needs a run.
+spec fn is_due(region: Region, surveyed: [Region]) -> Bool {
+  region.verdict is :unfinished
+    and (not region.can_wait
+      or every other in surveyed { other.verdict is not :unfinished or other.can_wait })
 }
 
 fn extent(cell: Cell) -> Int {

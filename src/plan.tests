@@ -1,8 +1,8 @@
 import ./evidence { Side }
-import ./grid { Steps }
+import ./grid { Steps, fine }
 import ./helpers { answer, grid_to, point }
 import ./regions { Verdict }
-import ./samples { Outcome }
+import ./samples { Outcome, disagree }
 
 type Small = Size where it <= 6
 type Spacing = Size where 1 <= it <= 6
@@ -11,11 +11,13 @@ type FewAttempts = Size where 1 <= it <= 3
 
 // A made-up simulator. Its one reading grows along every axis, and fits from `fits_from` to
 // `fits_from + leeway`. Some points crash, and some hang once for each time that they're listed.
+// Every point whose reading is `crashes_at` crashes too, which can hide where the results change.
 data World {
   fits_from: Small,
   leeway: Small,
   crashes: List<(Small, Small, Small)> = [],
   hangs: List<(Small, Small, Small)> = [],
+  crashes_at: Small? = none,
 }
 
 fn World.side_at(self, place: Point) -> Side {
@@ -31,6 +33,7 @@ fn World.sample(self, place: Point, attempts: Attempts) -> Sample {
   }
 
   is_crash = @crashes.any(((speed, grip, reaction)) => point(speed, grip, reaction) == place)
+    or @crashes_at == place.speed + place.grip + place.reaction
   outcome = if is_crash { Outcome.failed("it crashed") } else { answer([@side_at(place)]) }
   Sample { point: place, retries: hang_count, outcome }
 }
@@ -44,17 +47,47 @@ fn sweep(world: World, grid: Grid, budget: Size, attempts: Attempts) -> Plan {
   plan
 }
 
+// The model's own survey. It lists each cell that needs runs, with the points that it needs.
+fn needs(
+  cell: Cell,
+  grid: Grid,
+  made: [Sample],
+  around_failures: Bool,
+) -> List<(Cell, List<Point>)> {
+  if cell.can_split(grid.coarse) {
+    return cell.split(grid.coarse).flat_map(part => needs(part, grid, made, around_failures))
+  }
+
+  inside = made.filter(sample => cell.contains(sample.point))
+  is_mixed = 0 < inside.count(sample => sample.outcome is :answered(_)) < inside.size
+  parts = if disagree(inside) or (around_failures and is_mixed) { cell.split(fine) } else { [cell] }
+  missing = parts
+    .flat_map(part => part.corners())
+    .filter(place => inside.all(sample => sample.point != place))
+  if not missing.is_empty() { return [(cell, missing)] }
+  if parts.size == 1 { return [] }
+  parts.flat_map(part => needs(part, grid, inside, around_failures))
+}
+
 // A slow model with no batches. It runs one point at a time, until it has no runs left.
-fn one_at_a_time(world: World, grid: Grid, budget: Size, attempts: Attempts) -> List<Sample> {
+fn one_at_a_time(
+  world: World,
+  grid: Grid,
+  budget: Size,
+  attempts: Attempts,
+  around_failures: Bool = true,
+) -> List<Sample> {
   var made = List<Sample>(), runs_left: Int = budget
   loop {
     known = made.size
-    largest_first = survey(grid, made).sorted_by(region => {
-      Cell { speed, grip, reaction } = region.cell
+    var round = needs(grid.whole, grid, made, false)
+    if round.is_empty() and around_failures { round = needs(grid.whole, grid, made, true) }
+    largest_first = round.sorted_by(need => {
+      Cell { speed, grip, reaction } = need.0
       speed.low - speed.high + grip.low - grip.high + reaction.low - reaction.high
     })
 
-    for place in largest_first.flat_map(region => region.wanted) {
+    for place in largest_first.flat_map(need => need.1) {
       if runs_left == 0 or made.any(sample => sample.point == place) { continue }
       sample = world.sample(place, min(attempts, runs_left))
       runs_left -= sample.retries + 1
@@ -70,6 +103,38 @@ fn speeds(plan: Plan) -> List<Size> { plan.samples().map(sample => sample.point.
 test "the coarse grid comes first, and then only where the results change" {
   plan = sweep(World { fits_from: 3, leeway: 0 }, grid_to(point(24), 8), 100, 3)
   expect speeds(plan) == [0, 8, 16, 24, 4, 2, 3]
+}
+
+// Sweeps a line whose coarse step is 8. Each character is the outcome at one speed: too low,
+// within, too high, or x for a crash.
+fn speeds_run(line: Str) -> List<Size> {
+  var plan = Plan.new(grid_to(point(line.size - 1), 8), 100, 1)
+  while plan.next_batch() is some(batch) {
+    plan.record(batch.points.map(place => {
+      outcome = match line[place.speed] {
+        '<' => answer([:too_low])
+        '=' => answer([:within])
+        '>' => answer([:too_high])
+        else => Outcome.failed("it crashed")
+      }
+
+      Sample { point: place, outcome }
+    }))
+  }
+
+  speeds(plan)
+}
+
+test "the search around a crash waits until no disagreement needs a run" {
+  expect speeds_run("x<<<<<<<<<<=>>>>>") == [0, 8, 16, 12, 10, 11, 4, 2, 1]
+}
+
+test "a disagreement that the search finds has the next round" {
+  expect speeds_run("<<<<<<<<x<<<=>>>>") == [0, 8, 16, 4, 12, 14, 13, 6, 10, 11, 7, 9]
+}
+
+test "a simulator that never answers costs only the coarse grid" {
+  expect speeds_run("x".repeat(17)) == [0, 8, 16]
 }
 
 test "the runs that a study's budget has to cover are just those of the first round" (
@@ -110,6 +175,20 @@ test "batches make the same runs as a sweep that makes one at a time" (
   expect plan.samples() == one_at_a_time(world, grid, budget, attempts)
   expect plan.spent <= budget
   expect plan.spent == budget or plan.regions().all(region => region.verdict is not :unfinished)
+}
+
+test "searching around failures only adds runs after those of a sweep that doesn't" (
+  world: World,
+  last: (Small, Small, Small),
+  step: Spacing,
+  budget: Budget,
+  attempts: FewAttempts,
+) {
+  grid = grid_to(point(last.0, last.1, last.2), step)
+  made = sweep(world, grid, budget, attempts).samples()
+  without = one_at_a_time(world, grid, budget, attempts, around_failures: false)
+  expect made.first_items(without.size) == without
+  if without.all(sample => sample.is_answered()) { expect made == without }
 }
 
 test "whatever fails, no scenario that fits is ruled out or left out" (

@@ -14,12 +14,13 @@ pub table Verdict | is_resolved: Bool {
   matches         | true
   ruled_out       | true
   boundary        | false  // Its samples disagree, and it's as small as the fine steps allow.
-  failed_run      | false  // One of its samples has no answer.
+  failed_run      | false  // A sample has no answer, and it's that small or none has one.
   unfinished      | false  // It needs runs that haven't been made.
 }
 
 // `wanted` has the points that have to be run before more can be said about the region.
-pub data Region { cell: Cell, verdict: Verdict, wanted: List<Point> = [] }
+// `can_wait` says that they're wanted only to search around a point that has no answer.
+pub data Region { cell: Cell, verdict: Verdict, wanted: List<Point> = [], can_wait: Bool = false }
 
 // Whether a sample bears out the verdict of a region that contains it. One with no answer bears out
 // neither a match nor a ruling out.
@@ -60,6 +61,24 @@ spec fn is_disputed(cell: Cell, samples: [Sample]) -> Bool {
     and every miss: Miss { not is_common_miss(miss, cell, samples) }
 }
 
+// The cell and its border have both an answer and a point with no answer.
+spec fn is_partly_answered(cell: Cell, samples: [Sample]) -> Bool {
+  any sample in samples { is_inside(sample.point, cell) and has_answer(sample) }
+    and any sample in samples { is_inside(sample.point, cell) and not has_answer(sample) }
+}
+
+spec fn calls_for_split(cell: Cell, samples: [Sample]) -> Bool {
+  is_disputed(cell, samples) or is_partly_answered(cell, samples)
+}
+
+// A region waits just when a point with no answer is the only reason to split it.
+spec fn waits_its_turn(region: Region, samples: [Sample]) -> Bool {
+  region.can_wait
+    == (not is_one_step(region.cell, fine)
+      and is_partly_answered(region.cell, samples)
+      and not is_disputed(region.cell, samples))
+}
+
 // A sweep that left everything unresolved would never be wrong, so those verdicts need grounds too.
 spec fn has_grounds(region: Region, samples: [Sample]) -> Bool {
   match region.verdict {
@@ -73,13 +92,13 @@ spec fn has_grounds(region: Region, samples: [Sample]) -> Bool {
   }
 }
 
-// No region is wider than the coarse steps. One whose answers disagree is as small as the fine
-// steps allow, or is waiting for the runs that will split it.
+// No region is wider than the coarse steps. One whose answers disagree, or that's only partly
+// answered, is as small as the fine steps allow, or is waiting for the runs that will split it.
 spec fn is_refined(region: Region, coarse: Steps, samples: [Sample]) -> Bool {
   is_one_step(region.cell, coarse)
     and (region.verdict is :unfinished
       or is_one_step(region.cell, fine)
-      or not is_disputed(region.cell, samples))
+      or not calls_for_split(region.cell, samples))
 }
 
 spec fn wants_only_new_points(region: Region, samples: [Sample]) -> Bool {
@@ -104,6 +123,7 @@ pub fn survey(grid: Grid, samples: [Sample]) -> List<Region> {
   claim every region in result { wants_only_new_points(region, samples) }
   claim every region in result { has_grounds(region, samples) }
   claim every region in result { is_refined(region, grid.coarse, samples) }
+  claim every region in result { waits_its_turn(region, samples) }
   claim covers(result, grid.whole)
 
   survey_cell(grid.whole, grid.coarse, samples)
@@ -117,10 +137,12 @@ fn survey_cell(cell: Cell, coarse: Steps, nearby: [Sample]) -> List<Region> {
   claim every region in result { wants_only_new_points(region, nearby) }
   claim every region in result { has_grounds(region, nearby) }
   claim every region in result { is_refined(region, coarse, nearby) }
+  claim every region in result { waits_its_turn(region, nearby) }
   claim covers(result, cell)
 
-  // Within the coarse grid, no run is spent inside a cell whose answers agree.
-  claim if is_one_step(cell, coarse) and not is_disputed(cell, nearby) {
+  // Within the coarse grid, no run is spent inside a cell whose samples all have answers that
+  // agree, or one that has no answer at all.
+  claim if is_one_step(cell, coarse) and not calls_for_split(cell, nearby) {
     result.size == 1
       and result[0].cell == cell
       and every point in result[0].wanted { is_corner(point, cell) }
@@ -129,7 +151,8 @@ fn survey_cell(cell: Cell, coarse: Steps, nearby: [Sample]) -> List<Region> {
   samples = nearby.filter(sample => cell.contains(sample.point))
   if cell.can_split(coarse) { return survey_parts(cell.split(coarse), coarse, samples) }
 
-  must_split = cell.can_split(fine) and disagree(samples)
+  has_dispute = disagree(samples)
+  must_split = cell.can_split(fine) and (has_dispute or only_some_answered(samples))
   needed = if must_split {
     cell.split(fine).flat_map(part => part.corners())
   } else {
@@ -137,7 +160,10 @@ fn survey_cell(cell: Cell, coarse: Steps, nearby: [Sample]) -> List<Region> {
   }
 
   wanted = needed.filter(point => not samples.any(sample => sample.point == point))
-  if not wanted.is_empty() { return [Region { cell, verdict: :unfinished, wanted }] }
+  if not wanted.is_empty() {
+    return [Region { cell, verdict: :unfinished, wanted, can_wait: must_split and not has_dispute }]
+  }
+
   if must_split { return survey_parts(cell.split(fine), coarse, samples) }
 
   [Region { cell, verdict: judge(samples) }]
@@ -155,12 +181,19 @@ fn survey_parts(parts: [Cell], coarse: Steps, samples: [Sample]) -> List<Region>
   claim every region in result { wants_only_new_points(region, samples) }
   claim every region in result { has_grounds(region, samples) }
   claim every region in result { is_refined(region, coarse, samples) }
+  claim every region in result { waits_its_turn(region, samples) }
   claim every part in parts { covers(result, part) }
 
   var regions = List<Region>()
   for part in parts { regions.append(survey_cell(part, coarse, samples)) }
 
   regions
+}
+
+// With no answer at all, there's nothing to search from. So a simulator that's broken costs only
+// the coarse grid.
+fn only_some_answered(samples: [Sample]) -> Bool {
+  samples.any(sample => sample.is_answered()) and samples.any(sample => not sample.is_answered())
 }
 
 // Judges a cell whose corners have all been run, and which won't be split.

@@ -33,9 +33,12 @@ test "corners that disagree call for a split, down to the fine step" {
   expect verdict_between(short, other, 1) == :boundary
 }
 
-test "a corner with no answer leaves the cell unresolved" {
+test "a corner with no answer calls for a split down to the fine step, if another has one" {
   no_answer = each(crash, Outcome.hung, Outcome.interrupted)
-  expect verdict_between(each(short, fits, crash), no_answer, 4) == :failed_run
+  answered = each(short, fits)
+  expect verdict_between(answered, no_answer, 4) == :unfinished
+  expect verdict_between(answered, no_answer, 1) == :failed_run
+  expect verdict_between(crash, no_answer, 4) == :failed_run
 }
 
 test "a cell is split once the corners of all its parts have been run" {
@@ -51,10 +54,10 @@ test "a sample on a cell's face counts as much as a corner" {
   corners = grid.whole.corners().map(corner => at(corner, short))
   expect survey(grid, corners + [at(point(2, 1), short)])[0].verdict == :ruled_out
   expect survey(grid, corners + [at(point(2, 1), fits)])[0].wanted.has(point(1, 1))
-  expect survey(grid, corners + [at(point(2, 1), crash)])[0].verdict == :failed_run
+  expect survey(grid, corners + [at(point(2, 1), crash)])[0].wanted.has(point(1, 1))
 }
 
-test "a failed corner doesn't stop a split that the others call for" {
+test "a failed corner doesn't stop or delay a split that the others call for" {
   grid = grid_to(point(2, 2), 2)
   samples = [
     at(point(0, 0), crash),
@@ -62,5 +65,6 @@ test "a failed corner doesn't stop a split that the others call for" {
     at(point(2, 0), short),
     at(point(2, 2), fits),
   ]
-  expect survey(grid, samples)[0].wanted.has(point(1, 1))
+  region = survey(grid, samples)[0]
+  expect region.wanted.has(point(1, 1)) and not region.can_wait
 }

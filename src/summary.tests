@@ -34,8 +34,12 @@ test "what isn't ruled out reaches past the matching samples" {
 test "finding no match rules everything out only if every run answered" {
   expect after([long, long, long]).ends_with("Matching samples: none\nNot ruled out: none\n")
   failed = after([long, long, :hung])
-  expect failed.starts_with("Nothing is left to refine, but some simulations failed.")
+  expect failed.starts_with("The budget ran out with regions still to refine.")
   expect failed.contains("Matching samples: none\nNot ruled out: within speed 60 to 80,")
+
+  broken = after([:hung, :hung, :hung])
+  expect broken.starts_with("Nothing is left to refine, but some simulations failed.")
+  expect broken.contains("Matching samples: none\nNot ruled out: within speed 40 to 80,")
 }
 
 test "a sweep that was stopped says so first" {

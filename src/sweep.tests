@@ -75,8 +75,11 @@ test "a point that always hangs is given up on, and a crash isn't retried" {
   Exec.register("sim", hang, ["40"])
   Exec.register("sim", Script { code: 1 }, ["80"])
   (progress, _) = sweep(4)
-  expect describe(progress) == "40++ hung, 60 matches, 80 failed" and Exec.calls.size == 5
-  expect progress.regions().all(region => region.verdict is :failed_run)
+  expect describe(progress)
+    == "40++ hung, 60 matches, 80 failed, 50 matches, 70 matches, 45 contradicts, 75 contradicts"
+  expect Exec.calls.size == 9
+  expect progress.regions().map(region => region.verdict)
+    == [:failed_run, :boundary, :matches, :matches, :boundary, :failed_run]
 }
 
 test "the same points are chosen whatever order the runs finish in" (delays: [u8; 9], jobs: u8) {
