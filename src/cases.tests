@@ -42,6 +42,7 @@ test "a crash between too short and too long doesn't hide the match" {
       Unresolved regions: 2 boundary, 2 failed_run, 0 unfinished
       Matching samples: within speed 70, grip 0.7, reaction 1
       Not ruled out: within speed 55 to 75, grip 0.7, reaction 1
+      Caution: a match can hide between samples, in ruled-out regions as wide as speed 10. Check with smaller steps.
 
       """
     expect_summary(narrow_study, summary)
@@ -59,6 +60,7 @@ test "cells around a crash are unfinished if the budget runs out" {
       Unresolved regions: 1 boundary, 0 failed_run, 2 unfinished
       Matching samples: within speed 70, grip 0.7, reaction 1
       Not ruled out: within speed 50 to 75, grip 0.7, reaction 1
+      Caution: a match can hide between samples, in ruled-out regions as wide as speed 10. Check with smaller steps.
 
       """
     expect_summary(narrow_study.replace(`"budget": 20`, `"budget": 6`), summary)
@@ -76,9 +78,72 @@ test "a cell with no answer at all isn't split" {
       Unresolved regions: 0 boundary, 2 failed_run, 0 unfinished
       Matching samples: none
       Not ruled out: within speed 55 to 80, grip 0.7, reaction 1
+      Caution: a match can hide between samples, in ruled-out regions as wide as speed 10. Check with smaller steps.
 
       """
     expect_summary(narrow_study, summary)
+  })
+}
+
+test "a skid that peaks between samples is missed, with a caution" {
+  with_simulator(() => {
+    at_speed(75, skid_of(13))
+    at_speed(80, skid_of(12))
+    summary = """
+      Nothing is left to refine.
+      Runs: 3 of a budget of 20
+      Samples: 0 matching, 3 contradicting, 0 with no answer
+      Resolved regions: 0 matches, 2 ruled_out
+      Unresolved regions: 0 boundary, 0 failed_run, 0 unfinished
+      Matching samples: none
+      Not ruled out: none
+      Caution: a match can hide between samples, in ruled-out regions as wide as speed 20. Check with smaller steps.
+
+      """
+    expect_summary(narrow_study, summary)
+  })
+}
+
+test "the caution gives the widths of the regions, which may be less than the coarse steps" {
+  with_simulator(() => {
+    source = """
+      \{
+        "speed": \{"from": 40, "to": 70, "coarse_step": 20, "fine_step": 5},
+        "grip": \{"from": 0.5, "to": 0.8, "coarse_step": 0.2, "fine_step": 0.05},
+        "reaction": \{"from": 1, "to": 1.2, "coarse_step": 0.4, "fine_step": 0.1},
+        "evidence": [\{"name": "skid", "measured": 9, "tolerance": 0.5}],
+        "budget": 500,
+        "timeout_seconds": 5
+      }
+      """
+    summary = """
+      Nothing is left to refine.
+      Runs: 84 of a budget of 500
+      Samples: 21 matching, 63 contradicting, 0 with no answer
+      Resolved regions: 0 matches, 10 ruled_out
+      Unresolved regions: 24 boundary, 0 failed_run, 0 unfinished
+      Matching samples: within speed 45, grip 0.5 to 0.8, reaction 1 to 1.2
+      Not ruled out: within speed 40 to 50, grip 0.5 to 0.8, reaction 1 to 1.2
+      Caution: a match can hide between samples, in ruled-out regions as wide as speed 10, grip 0.2, reaction 0.2. Check with smaller steps.
+
+      """
+    expect_summary(source, summary)
+  })
+}
+
+test "a study of a single point needs no caution" {
+  with_simulator(() => {
+    summary = """
+      Nothing is left to refine.
+      Runs: 1 of a budget of 20
+      Samples: 0 matching, 1 contradicting, 0 with no answer
+      Resolved regions: 0 matches, 1 ruled_out
+      Unresolved regions: 0 boundary, 0 failed_run, 0 unfinished
+      Matching samples: none
+      Not ruled out: none
+
+      """
+    expect_summary(narrow_study.replace(`"from": 40, "to": 80`, `"from": 60, "to": 60`), summary)
   })
 }
 

@@ -140,6 +140,22 @@ fn tally(regions: [List<Text>], verdicts: [Str]) -> Text {
   verdicts.map(verdict => "{regions.count(row => row[6] == verdict)} {verdict}").join(", ")
 }
 
+fn in_tenths(value: Str) -> Int {
+  ((value.to_float() else panic("a number")) * 10.0).round().to_int() else panic("it's small")
+}
+
+// Has the summary's eighth line, if there should be one.
+fn caution_for(ruled_out: [List<Text>]) -> List<Text> {
+  var widths = List<Text>()
+  for at, axis in ["speed", "grip", "reaction"] {
+    spans = ruled_out.map(row => in_tenths(row[2 * at + 1]) - in_tenths(row[2 * at]))
+    widths.push("{axis} {tenths(spans.max() else return [])}")
+  }
+
+  start = "Caution: a match can hide between samples, in ruled-out regions as wide as"
+  ["{start} {widths.join(", ")}. Check with smaller steps."]
+}
+
 fn check_summary(launches: [Launch]) {
   matching = launches.filter(launch => launch.result == "matches")
   contradicting = launches.count(launch => launch.result == "contradicts")
@@ -151,14 +167,15 @@ fn check_summary(launches: [Launch]) {
     open_corners.push([row[1], row[3], row[5]])
   }
 
-  expect text_of("summary.txt").lines()[1..] == [
-    "Runs: {launches.size} of a budget of 99",
-    "Samples: {matching.size} matching, {contradicting} contradicting, {unanswered} with no answer",
-    "Resolved regions: {tally(regions, ["matches", "ruled_out"])}",
-    "Unresolved regions: {tally(regions, ["boundary", "failed_run", "unfinished"])}",
-    "Matching samples: {bounds_of(matching.map(launch => launch.start.arguments()))}",
-    "Not ruled out: {bounds_of(open_corners)}",
-  ]
+  expect text_of("summary.txt").lines()[1..].map(line => copy line)
+    == [
+      "Runs: {launches.size} of a budget of 99",
+      "Samples: {matching.size} matching, {contradicting} contradicting, {unanswered} with no answer",
+      "Resolved regions: {tally(regions, ["matches", "ruled_out"])}",
+      "Unresolved regions: {tally(regions, ["boundary", "failed_run", "unfinished"])}",
+      "Matching samples: {bounds_of(matching.map(launch => launch.start.arguments()))}",
+      "Not ruled out: {bounds_of(open_corners)}",
+    ] + caution_for(regions.filter(row => row[6] == "ruled_out"))
 }
 
 fn check_sweep(trouble: Trouble) {

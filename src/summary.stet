@@ -1,8 +1,8 @@
 // A few lines that tell a reader how far the sweep got, and what it found.
-import ./grid { Point }
+import ./grid { Point, Span }
 import ./regions { Region, Verdict }
 import ./samples { Sample }
-import ./study { Range, Study }
+import ./study { Range, Study, amount_text }
 import ./sweep { Ending }
 
 pub fn describe(study: Study, ending: Ending, samples: [Sample], regions: [Region]) -> Text {
@@ -10,7 +10,7 @@ pub fn describe(study: Study, ending: Ending, samples: [Sample], regions: [Regio
   contradicting = samples.count(sample => sample.contradicts())
   unanswered = samples.count(sample => not sample.is_answered())
   open = regions.filter(region => region.verdict is not :ruled_out)
-  """
+  var text = """
     {headline(study, ending, samples, regions)}
     Runs: {samples.sum(sample => sample.run_count())} of a budget of {study.budget}
     Samples: {matching.size} matching, {contradicting} contradicting, {unanswered} with no answer
@@ -20,6 +20,8 @@ pub fn describe(study: Study, ending: Ending, samples: [Sample], regions: [Regio
     Not ruled out: {bounds(study, open.flat_map(region => region.cell.corners()))}
 
     """
+  if caution(study, regions) is some(line) { text.add("{line}\n") }
+  text
 }
 
 fn headline(study: Study, ending: Ending, samples: [Sample], regions: [Region]) -> Text {
@@ -34,6 +36,26 @@ fn headline(study: Study, ending: Ending, samples: [Sample], regions: [Region]) 
       "Nothing is left to refine, but some simulations failed."
     :finished => "Nothing is left to refine."
   }
+}
+
+// A verdict speaks only for a region's samples, and the summary may be read without README.md.
+fn caution(study: Study, regions: [Region]) -> Text? {
+  cells = regions.filter(region => region.verdict is :ruled_out).map(region => region.cell)
+  widths = [
+    widest("speed", study.speed, cells.map(cell => cell.speed)),
+    widest("grip", study.grip, cells.map(cell => cell.grip)),
+    widest("reaction", study.reaction, cells.map(cell => cell.reaction)),
+  ].filter_map(width => width)
+  if widths.is_empty() { return none }
+  "Caution: a match can hide between samples, in ruled-out regions as wide as {widths.join(", ")}."
+    + " Check with smaller steps."
+}
+
+// Returns none if the axis's value is fixed, or there are no spans.
+fn widest(axis: Str, range: Range, spans: [Span]) -> Text? {
+  if range.from == range.to { return none }
+  steps = try spans.map(span => span.width()).max()
+  "{axis} {amount_text(range.fine_step * steps)}"
 }
 
 fn tally(regions: [Region], is_resolved: Bool) -> Text {

@@ -1,6 +1,6 @@
 import ./evidence { Side }
-import ./grid { Cell, Span }
-import ./helpers { answer, box_study, line_study, point }
+import ./grid { Cell }
+import ./helpers { answer, box_study, grid_to, line_study, point }
 import ./plan { Plan }
 import ./samples { Outcome }
 
@@ -27,12 +27,14 @@ test "what isn't ruled out reaches past the matching samples" {
     Unresolved regions: 0 boundary, 0 failed_run, 1 unfinished
     Matching samples: within speed 40, grip 0.7, reaction 1
     Not ruled out: within speed 40 to 60, grip 0.7, reaction 1
+    Caution: a match can hide between samples, in ruled-out regions as wide as speed 20. Check with smaller steps.
 
     """
 }
 
 test "finding no match rules everything out only if every run answered" {
-  expect after([long, long, long]).ends_with("Matching samples: none\nNot ruled out: none\n")
+  expect after([long, long, long]).lines()[5..7]
+    == ["Matching samples: none", "Not ruled out: none"]
   failed = after([long, long, :hung])
   expect failed.starts_with("The budget ran out with regions still to refine.")
   expect failed.contains("Matching samples: none\nNot ruled out: within speed 60 to 80,")
@@ -118,6 +120,7 @@ test "retries count as runs, and each axis has its own bounds" {
     Unresolved regions: 2 boundary, 1 failed_run, 0 unfinished
     Matching samples: within speed 60 to 80, grip 0.7 to 0.8, reaction 1 to 1.5
     Not ruled out: within speed 50 to 80, grip 0.6 to 0.8, reaction 1 to 1.5
+    Caution: a match can hide between samples, in ruled-out regions as wide as speed 10, grip 0.1, reaction 0.5. Check with smaller steps.
 
     """
 }
@@ -126,5 +129,27 @@ test "only a region that's ruled out is left out of what isn't" {
   verdict = each(Verdict.all)
   text = describe(study.read(box_study), :finished, [], [region_at(point(0, 2, 1), verdict)])
   bounds = "within speed 40 to 50, grip 0.7 to 0.8, reaction 1.5 to 2"
-  expect text.ends_with("Not ruled out: {if verdict is :ruled_out { "none" } else { bounds }}\n")
+  expect text.lines()[6] == "Not ruled out: {if verdict is :ruled_out { "none" } else { bounds }}"
+  expect text.lines().size == if verdict is :ruled_out { 8 } else { 7 }
+}
+
+fn region_to(last: Point, verdict: Verdict) -> Region {
+  Region { cell: grid_to(last, 1).whole, verdict }
+}
+
+test "the caution takes each axis from whichever ruled-out region is widest along it" {
+  listed = [
+    region_to(point(2, 1, 1), :ruled_out),
+    region_to(point(4, 3, 2), each(Verdict.all.filter(verdict => verdict is not :ruled_out))),
+    region_to(point(1, 2, 1), :ruled_out),
+  ]
+  expect caution(study.read(box_study), listed) is some(line)
+    and line.contains(" as wide as speed 20, grip 0.2, reaction 0.5. ")
+}
+
+test "the caution leaves out an axis whose value is fixed" {
+  given = study.read(box_study)
+  fixed = Study { ..given, grip: Range { ..given.grip, to: given.grip.from } }
+  expect caution(fixed, [region_to(point(2, 0, 2), :ruled_out)]) is some(line)
+    and line.contains(" as wide as speed 20, reaction 1. ")
 }
