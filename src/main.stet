@@ -1,9 +1,11 @@
 // sweep STUDY --simulator PROGRAM --out FOLDER [--jobs N]
 import cli
 import io
+import json
 import sockets
 import system
 import tasks
+import ./fingerprint { Fingerprint }
 import ./journal { Journal }
 import ./plan { Plan }
 import ./simulator
@@ -23,6 +25,9 @@ claim never uses journal.Journal.append except [sweep.Sweep.run_once]
 // Once a sweep has begun, it writes only through what it opened then. By the time it ends, the name
 // of its folder may belong to another sweep.
 claim never uses files except [prepare, journal.Journal.append, io.Folder.save, simulator.launch]
+
+// No run is made until the record says which simulator it's of.
+claim before sweep.Sweep.run(_) { io.Folder.save_new(_, "simulator.json") returned _ }
 
 // Reports are only saved for a sweep that returned, which it doesn't if it lost a journal line.
 claim before save_reports(_, _, _, _) { sweep.Sweep.run returned _ }
@@ -59,10 +64,13 @@ fn prepare(options: Options) -> (Sweep, io.Folder) {
     fail Refused { why: "can't run {options.simulator.text()}: {e}" }
   }
 
+  at_start = Fingerprint.of(program)
+
   // An earlier sweep's record is never replaced. If two start at once, only one can save its study.
   out = io.Folder.open_or_create(options.out.path())
   if not out.list_names().is_empty() { fail Refused { why: "{options.out.text()} isn't empty" } }
   out.save_new("study.json", source)
+  out.save_new("simulator.json", "{json.encode(at_start)}\n")
   record = Journal.new(out.open_to_write("journal.jsonl"))
   (Sweep { study: given, program, journal: record, jobs: options.jobs }, out)
 }

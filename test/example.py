@@ -1,6 +1,7 @@
 #!/usr/bin/env python3
 """Sweeps the example, and checks it against the crash worked out at every point of the fine grid."""
 import csv
+import hashlib
 import itertools
 import json
 import os
@@ -54,6 +55,10 @@ sweep("one", "1")
 sweep("many", "16")
 for name in ["runs.csv", "matches.csv", "resolved.csv", "unresolved.csv", "summary.txt"]:
     assert Path("one", name).read_bytes() == Path("many", name).read_bytes(), f"{name} differs"
+
+checksum = hashlib.sha256((EXAMPLE / "simulator").read_bytes()).hexdigest()
+record = json.loads(Path("many/simulator.json").read_text())
+assert record == {"program": str(EXAMPLE / "simulator"), "sha256": checksum}
 
 runs = rows("runs")
 assert len({point_of(run) for run in runs}) == len(runs), "a point was run twice"
