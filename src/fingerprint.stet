@@ -10,7 +10,14 @@ pub data Fingerprint { program: Text, sha256: Text? }
 Fingerprint is Json { writes_null = true }
 
 pub fn Fingerprint.of(program: Setting) -> Fingerprint {
-  Fingerprint { program: copy Str(program), sha256: checksum(program) }
+  Fingerprint { program: "{program}", sha256: checksum(program) }
+}
+
+// Takes the checksum again, if there was one. A file that can no longer be read counts as changed.
+pub fn Fingerprint.has_changed(self, program: Setting) -> Bool {
+  claim never uses files except [files.read]
+
+  @sha256 is not none and checksum(program) != @sha256
 }
 
 // Returns none if the file can't be read, for whatever reason. A name with no slash is looked up in
@@ -21,7 +28,12 @@ fn checksum(program: Setting) -> Text? {
 }
 
 fn hash_file(path: Path) -> Text {
+  file = io.open(path)
+
+  // A pipe or a device in the simulator's place might never end, and would hold up the reports.
+  if file.stat().kind is not :file { fail file.error(:not_file) }
+
   var hash = Sha256.new()
-  io.open(path).read_with(chunk => hash.add(chunk))
+  file.read_with(chunk => hash.add(chunk))
   codec.hex(hash.digest())
 }

@@ -1,7 +1,9 @@
 // These tests run the real main on a simulated machine.
 import exec { Script }
 import tasks
-import server/scenarios { main_host, read_file, run_command, start_command }
+import server/scenarios {
+  main_host, read_file, remove_file, run_command, start_command, write_file,
+}
 import ./helpers { line_study }
 import ./main
 
@@ -47,5 +49,78 @@ test "a simulator that can't be read has no checksum, and is still run" {
     main_host().edit_disk(disk => disk.denied = ["sim"])
     expect run_command(command("./sim")).exit_code == 0 and Exec.calls.size == 3
     expect read_file("out/simulator.json") == `{"program":"./sim","sha256":null}` + "\n"
+  })
+}
+
+const warning = "Warning: the simulator's file changed during the sweep."
+
+type Edit = none_made | same_bytes | other_bytes | removed | unreadable
+
+fn Edit.is_change(self) -> Bool { self is :other_bytes | :removed | :unreadable }
+
+fn Edit.make(self) {
+  match self {
+    :none_made => {}
+    :same_bytes => write_file("sim", "abc")
+    :other_bytes => write_file("sim", "abd")
+    :removed => remove_file("sim")
+    :unreadable => main_host().edit_disk(disk => disk.denied = ["sim"])
+  }
+}
+
+// The sweep saved all its reports and printed its summary, in which only the warning follows the
+// usual lines.
+fn expect_reports(printed: Str, usual_lines: Int, has_warning: Bool) {
+  expect read_file("out/summary.txt") == printed
+  expect printed.lines()[usual_lines..].join("\n") == if has_warning { warning } else { "" }
+  expect (read_file("out/simulator.json") else "").contains(abc_checksum)
+  for name in ["runs.csv", "matches.csv", "resolved.csv", "unresolved.csv"] {
+    expect read_file("out/{name}") is not none
+  }
+}
+
+test "a simulator that changes during the sweep gets a warning, below the caution" {
+  with_simulator("./sim", () => {
+    change = each(Edit.all)
+    process = start_command(command("./sim"))
+    _ = tasks.sleep(5s)
+    change.make()
+    expect process.wait_for_exit(1m) == if change.is_change() { 1 } else { 0 }
+    expect_reports(process.stdout(), 8, change.is_change())
+  })
+}
+
+test "the simulator is checked after a signal too, which still ends the program" {
+  with_simulator("./sim", () => {
+    change = each(Edit.all)
+    process = start_command(command("./sim"))
+    _ = tasks.sleep(5s)
+    change.make()
+    process.signal(:term)
+    expect process.wait_for_exit(1m) == 143
+    expect_reports(process.stdout(), 7, change.is_change())
+  })
+}
+
+test "the simulator is checked after it couldn't be started too" {
+  with_simulator("./sim", () => {
+    change = each(Edit.all)
+    Exec.register("./sim", Script { runnable: false }, ["60"])
+    process = start_command("{command("./sim")} --jobs 1")
+    _ = tasks.sleep(5s)
+    change.make()
+    expect process.wait_for_exit(1m) == 1
+    expect process.stdout().starts_with("Incomplete: the simulator couldn't be started")
+    expect_reports(process.stdout(), 7, change.is_change())
+  })
+}
+
+test "a simulator that had no checksum gets no warning, though it has one by the end" {
+  with_simulator("./sim", () => {
+    Edit.unreadable.make()
+    process = start_command(command("./sim"))
+    _ = tasks.sleep(5s)
+    main_host().edit_disk(disk => disk.denied = [])
+    expect process.wait_for_exit(1m) == 0 and not process.stdout().contains("Warning")
   })
 }

@@ -23,14 +23,27 @@ claim never uses sweep.Sweep.run_once except [sweep.Sweep.run]
 claim never uses journal.Journal.append except [sweep.Sweep.run_once]
 
 // Once a sweep has begun, it writes only through what it opened then. By the time it ends, the name
-// of its folder may belong to another sweep.
-claim never uses files except [prepare, journal.Journal.append, io.Folder.save, simulator.launch]
+// of its folder may belong to another sweep. Only the simulator's file is read again by its name.
+claim never uses files except [
+  prepare,
+  journal.Journal.append,
+  io.Folder.save,
+  simulator.launch,
+  fingerprint.Fingerprint.has_changed,
+]
 
 // No run is made until the record says which simulator it's of.
 claim before sweep.Sweep.run(_) { io.Folder.save_new(_, "simulator.json") returned _ }
 
 // Reports are only saved for a sweep that returned, which it doesn't if it lost a journal line.
-claim before save_reports(_, _, _, _) { sweep.Sweep.run returned _ }
+claim before save_reports(_, _, _, _, _) { sweep.Sweep.run returned _ }
+
+// However the sweep ended, its reports are told of a check of the simulator that was made after it.
+claim before fingerprint.Fingerprint.has_changed(_, _) { sweep.Sweep.run returned _ }
+
+claim before save_reports(_, _, _, _, has_changed) {
+  last fingerprint.Fingerprint.has_changed returned found and found == has_changed
+}
 
 // Finds the speeds, grips and reaction times at which a simulated crash fits the evidence.
 data Options {
@@ -56,7 +69,7 @@ const time_to_stop = 2m
 data Refused { why: Text }
 
 // Checks everything that can be checked before the first run, and then claims the folder.
-fn prepare(options: Options) -> (Sweep, io.Folder) {
+fn prepare(options: Options) -> (Sweep, Fingerprint, io.Folder) {
   source = io.read(options.study.path())
   given = study.read(source) catch e { fail Refused { why: "{options.study.text()}: {e.why}" } }
   program = options.simulator.setting()
@@ -72,11 +85,17 @@ fn prepare(options: Options) -> (Sweep, io.Folder) {
   out.save_new("study.json", source)
   out.save_new("simulator.json", "{json.encode(at_start)}\n")
   record = Journal.new(out.open_to_write("journal.jsonl"))
-  (Sweep { study: given, program, journal: record, jobs: options.jobs }, out)
+  (Sweep { study: given, program, journal: record, jobs: options.jobs }, at_start, out)
 }
 
 // Returns the summary. That's saved last, so a folder that has one has all the other reports.
-fn save_reports(out: io.Folder, given: Study, progress: Plan, ending: Ending) -> Text {
+fn save_reports(
+  out: io.Folder,
+  given: Study,
+  progress: Plan,
+  ending: Ending,
+  has_simulator_changed: Bool,
+) -> Text {
   samples = progress.samples()
   regions = progress.regions()
   resolved = regions.filter(region => region.verdict.is_resolved)
@@ -85,17 +104,20 @@ fn save_reports(out: io.Folder, given: Study, progress: Plan, ending: Ending) ->
   out.save("matches.csv", tables.matches(given, samples))
   out.save("resolved.csv", tables.regions(given, resolved))
   out.save("unresolved.csv", tables.regions(given, unresolved))
-  text = summary.describe(given, ending, samples, regions)
+  text = summary.describe(given, ending, samples, regions, has_simulator_changed)
   out.save("summary.txt", text)
   text
 }
 
-fn sweep_and_report(work: Sweep, out: io.Folder) -> u8 {
+fn sweep_and_report(work: Sweep, at_start: Fingerprint, out: io.Folder) -> u8 {
   (progress, ending) = work.run()
 
   // A signal cancels this task, and the runs that were made by then still have to be reported.
-  tasks.uncanceled(forever, () => io.write_stdout(save_reports(out, work.study, progress, ending)))
-  if ending is :finished { 0 } else { 1 }
+  tasks.uncanceled(forever, () => {
+    has_changed = at_start.has_changed(work.program)
+    io.write_stdout(save_reports(out, work.study, progress, ending, has_changed))
+    if ending is :finished and not has_changed { 0 } else { 1 }
+  })
 }
 
 fn report_error(exit_code: u8, message: Str) -> u8 {
@@ -104,7 +126,7 @@ fn report_error(exit_code: u8, message: Str) -> u8 {
 
 fn main() -> u8 {
   options = cli.read<Options>("sweep") catch e { return cli.report(e) }
-  (work, out) = prepare(options) catch e {
+  (work, at_start, out) = prepare(options) catch e {
     return match e {
       Refused(refused) => report_error(2, refused.why)
       io.Error(error) => report_error(2, "{error}")
@@ -112,7 +134,7 @@ fn main() -> u8 {
   }
 
   (exit_code, received) = sockets.until_signal([:int, :term, :hup], time_to_stop, () => {
-    sweep_and_report(work, out) catch e { report_error(1, "{e}") }
+    sweep_and_report(work, at_start, out) catch e { report_error(1, "{e}") }
   })
 
   if received is some(signal) { Signals.exit_with_signal(signal) }

@@ -5,7 +5,13 @@ import ./samples { Sample }
 import ./study { Range, Study, amount_text }
 import ./sweep { Ending }
 
-pub fn describe(study: Study, ending: Ending, samples: [Sample], regions: [Region]) -> Text {
+pub fn describe(
+  study: Study,
+  ending: Ending,
+  samples: [Sample],
+  regions: [Region],
+  has_simulator_changed: Bool = false,
+) -> Text {
   matching = samples.filter(sample => sample.matches()).map(sample => sample.point)
   contradicting = samples.count(sample => sample.contradicts())
   unanswered = samples.count(sample => not sample.is_answered())
@@ -21,6 +27,10 @@ pub fn describe(study: Study, ending: Ending, samples: [Sample], regions: [Regio
 
     """
   if caution(study, regions) is some(line) { text.add("{line}\n") }
+  if has_simulator_changed {
+    text.add("Warning: the simulator's file changed during the sweep.\n")
+  }
+
   text
 }
 
