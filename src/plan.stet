@@ -112,7 +112,6 @@ pub fn Plan.record(edit self, samples: [Sample]) {
   }
 }
 
-// The largest cells come first, so a budget that runs out leaves the smallest ones unfinished.
 fn next_round(grid: Grid, samples: [Sample]) -> List<Point> {
   claim has_no_repeats(result)
   claim every point in result {
@@ -131,10 +130,31 @@ fn next_round(grid: Grid, samples: [Sample]) -> List<Point> {
     every region in survey(grid, samples) { region.verdict is not :unfinished }
   }
 
-  unfinished = survey(grid, samples).filter(region => region.verdict is :unfinished)
-  can_all_wait = unfinished.all(region => region.can_wait)
-  due = unfinished.filter(region => can_all_wait or not region.can_wait)
+  points_wanted_by(due_regions(survey(grid, samples)))
+}
+
+// The largest cells come first, so a budget that runs out leaves the smallest ones unfinished.
+fn points_wanted_by(due: [Region]) -> List<Point> {
+  claim has_no_repeats(result)
+  claim every point: Point {
+    result.has(point) == any region in due { region.wanted.has(point) }
+  }
+
+  claim if any region in due { region.wanted.size > 0 } { result.size > 0 }
+
   Set.of(due.sorted_by(region => -extent(region.cell)).flat_map(region => region.wanted)).keys()
+}
+
+fn due_regions(surveyed: [Region]) -> List<Region> {
+  claim every region in result { surveyed.has(region) and is_due(region, surveyed) }
+  claim every region in surveyed {
+    if is_due(region, surveyed) { result.has(region) }
+  }
+
+  claim if any region in surveyed { region.verdict is :unfinished } { result.size > 0 }
+
+  can_all_wait = surveyed.all(region => region.verdict is not :unfinished or region.can_wait)
+  surveyed.filter(region => region.verdict is :unfinished and (can_all_wait or not region.can_wait))
 }
 
 // A region that can wait is taken only if no other kind needs a run.
