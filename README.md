@@ -2,7 +2,8 @@
 
 Finds the speeds, grips and reaction times at which a simulated crash fits the evidence. It runs your
 simulator on a coarse grid, several copies at once, and subdivides the cells whose corners disagree.
-It saves the matching samples, the regions that it couldn't resolve, and a list of every run.
+With the budget that's left, it searches around the runs that failed. It saves the matching samples,
+the regions that it couldn't resolve, and a list of every run.
 
     stet release -o out/sweep
     out/sweep example/study.json --simulator example/simulator --out tmp/results --jobs 8
@@ -16,10 +17,11 @@ That prints:
     Unresolved regions: 458 boundary, 0 failed_run, 0 unfinished
     Matching samples: within speed 64 to 96, grip 0.5 to 0.9, reaction 0.85 to 1.4
     Not ruled out: within speed 60 to 100, grip 0.5 to 0.9, reaction 0.8 to 1.55
+    Caution: a match can hide between samples, in ruled-out regions as wide as speed 16, grip 0.2, reaction 0.4. Check with smaller steps.
 
 It exits with 0 if it finished or spent its budget, even if some simulations failed, with 1 if it had
-to stop early or couldn't write its reports, and with 2 if it refused its input. After Ctrl-C it
-reports the runs made so far, and then ends by that signal.
+to stop early, couldn't write its reports or found that the simulator's file had changed, and with 2 if
+it refused its input. After Ctrl-C it reports the runs made so far, and then ends by that signal.
 
 ## The study
 [example/study.json](example/study.json) is a complete one. Its numbers are in the simulator's units,
@@ -45,14 +47,19 @@ failed run. Copies run at once in the same working folder, so they mustn't share
 | File | Contents |
 |-|-|
 | matches.csv | The samples that fit the evidence. |
-| unresolved.csv | Regions that are a `boundary` (their samples disagree, down to the fine steps), have a `failed_run`, or are `unfinished` (they need more runs). |
+| unresolved.csv | Regions that are a `boundary` (their samples disagree, down to the fine steps), have a `failed_run` (down to the fine steps, or with no answer at all), or are `unfinished` (they need more runs). |
 | resolved.csv | Regions that are `matches` (every sample fits) or `ruled_out` (every sample misses the same measurement on the same side). |
 | runs.csv | Every run, with its simulated values and why it contradicts or failed. |
 | journal.jsonl | The start and end of each run as it happened, with what it printed. It survives a kill. |
+| simulator.json | The `program` as it was given, and its file's `sha256`. That's null if the name has no slash or the file can't be read. |
 | study.json, summary.txt | A copy of the input, and what was printed. Without summary.txt, the sweep was cut off before it saved its reports. |
 
-The other side can repeat the sweep with any `--jobs`. If the simulator gives the same answers, every
-file but the journal is the same, byte for byte.
+The other side can repeat the sweep with any `--jobs`. If the simulator gives the same answers, the
+CSV files and the summary are the same, byte for byte.
+
+**The checksum covers that one file, at two moments:** before the first run, and when the sweep ends.
+If the second differs or can't be taken, the summary ends with a warning. It doesn't cover an
+interpreter, a library or data that the simulator uses, or a change that's undone in between.
 
 **A verdict speaks for a region's samples, and not for the points between them.** If a simulated value
 rises and falls again inside one cell, a match there can be missed. Choose coarse steps over which
@@ -60,8 +67,8 @@ the simulator's values change steadily, and repeat the sweep with smaller ones b
 what it rules out.
 
 That can happen with the example's own simulator, whose skid is longest when the car just reaches the
-van. With a skid of 29 ± 0.5 and a rest of 40 ± 2, the sweep prints `Not ruled out: none`. Halve the
-speed's coarse step, and it finds 17 matches.
+van. With a skid of 29 ± 0.5 and a rest of 40 ± 2, the sweep prints `Not ruled out: none`, and
+its caution. Halve the speed's coarse step, and it finds 17 matches.
 
 ## What's proved
 The proofs don't show that a sweep ends, or that it never panics.
@@ -82,10 +89,13 @@ The proofs don't show that a sweep ends, or that it never panics.
 - If, inside a region, each simulated value only rises or only falls along each axis, then that goes
   for the grid points that weren't run too: none that fits is ruled out, and none that misses is in
   a matching region. Nothing checks that your simulator is that steady.
-- A cell whose answers disagree is split down to the fine steps, or else listed as `unfinished`. One
-  whose answers agree isn't split below the coarse grid.
+- A cell whose answers disagree, or that has both an answer and a point with no answer, is split down
+  to the fine steps, or else listed as `unfinished`. No other is split below the coarse grid.
 - A `boundary` has answers that disagree, and is at most one fine step wide. A `failed_run` has a
-  sample with no answer, and an `unfinished` region needs a point that hasn't been run.
+  sample with no answer, and is that narrow too or has no answer at all. An `unfinished` region needs a
+  point that hasn't been run.
+- A round takes the cells that are split only for a point with no answer just when no other cell needs
+  a run, and then it takes them all.
 
 **Runs,** in a sweep that gets as far as its reports
 - It has launched no more simulators than its budget, and its count of runs is the number launched. A
@@ -95,6 +105,8 @@ The proofs don't show that a sweep ends, or that it never panics.
 - Unless it's stopped early, it ends only when its budget is spent or no region is unfinished.
 - It says that it was interrupted only if it was told to stop, and that a simulator couldn't start only
   if one couldn't.
+- One point's hang or crash never cancels another's run. Only a signal, a simulator that couldn't start
+  or a journal that can't be written does.
 - Two sweeps of a study that get the same answer to each attempt at each point make the same runs, and
   list them in the same order, whatever `--jobs` is and whatever order the runs finish in. This leaves
   out a sweep that's stopped by a signal, or by a simulator that can't start.
@@ -106,6 +118,11 @@ The proofs don't show that a sweep ends, or that it never panics.
 - Both lines have the run's speed, grip, reaction time and attempt, and the closing one has what was
   read of its output. The word and the reason for how it ended are only tested.
 
+**The simulator's checksum**
+- No simulator is launched until simulator.json has been saved, and no report is saved until the check
+  for a change has been made, after the last run. The checksums themselves, comparing them, the
+  warning and the exit code are only tested.
+
 ## What's only tested
 - What the CSV files and the summary say, and that they're made from the sweep's samples and regions.
   The whole program is run with generated hangs and crashes, and the journal, the runs, the matches and
@@ -114,5 +131,6 @@ The proofs don't show that a sweep ends, or that it never panics.
 - Reading the study, writing a grid point in its units, and giving those numbers to the simulator.
 - Where a cell is cut, that the largest cells come first, and that a larger budget only adds points.
   The example is compared with a calculation at every point of its fine grid.
+- That the search around failed runs only adds runs after those that would be made without it.
 - Killing simulators that hang, signals, a results folder that's renamed during the sweep, and
   failures of the disk, including that the journal's lines can be read after one.
