@@ -14,7 +14,7 @@ pub table Verdict | is_resolved: Bool {
   matches         | true
   ruled_out       | true
   boundary        | false  // Its samples disagree, and it's as small as the fine steps allow.
-  failed_run      | false  // A sample has no answer, and it's that small or none has one.
+  failed_run      | false  // It has no answer at all, or lacks one and is at the fine steps.
   unfinished      | false  // It needs runs that haven't been made.
 }
 
