@@ -1,23 +1,28 @@
 # Notes
 
 ## Open questions about the spec
-- **What are the cells around a hang that the budget left no room to retry?** A hang counts as no
-  answer once its attempts are used up, and this one still has some. But a `failed_run` region has to
-  be at the fine steps, or have no answer at all. So here it counts as no answer, and a wider cell that
-  also has an answer is `unfinished`. The summary then says that the budget ran out "with regions still
-  to refine". No run depends on this, since the budget is spent by then.
+- **May `--out` be inside a folder that `--reuse` names?** The ticket's refusals don't list that, but
+  earlier results are never to be changed, and it would add to them. So it's refused.
+- **What if an earlier summary is there, but can't be read?** It may hold the warning that the
+  simulator's file changed, so the folder is refused. Only a missing summary counts as a killed sweep.
 
 ## Rules that must always hold
 1. A failed simulation never rules a scenario out, and nor does one that was never run.
 2. No region is ruled out while a sample in it or on its border fits the evidence.
 3. Every part of the ranges is accounted for: it matches, it's ruled out, or it's listed as unresolved.
 4. Neighboring cells share the result at a common grid point. A point is run again only if it hung.
-5. The simulator is never launched more often than the budget allows.
+5. Launches of the simulator and reused answers together never exceed the budget.
 6. Given the same answers and budget, the same points are chosen, whatever order the runs finish in.
 7. Every run is on the record for the other side, including those that hung, failed or were stopped.
 8. One point's hang or crash never stops another's run.
 9. The search around failed runs takes only the budget that the coarse grid and the disagreements
    found so far have left. If every point has an answer, it makes no run.
+10. Reuse saves only time. The CSV reports are, byte for byte, those of a sweep without it that gets
+    the same answers, the reused ones at the first attempt, whatever `--jobs` is.
+11. A reused answer is what a simulator with the same checksum printed, in a clean run, at that very
+    point. An earlier failure never rules a scenario out.
+12. Earlier results are never changed.
+13. An earlier answer that fits the evidence is never ruled out without a warning.
 
 ## Other rules
 - A cell is judged by all the samples on its border as well as its corners, so a neighbor's sample can
@@ -36,6 +41,8 @@
 - Runs are made in batches, and a point that hangs holds up the next batch. Each point's retries are
   set aside in advance, so at most one point runs at once for every `attempts` runs that are left. If
   `attempts` is as large as the budget, the whole sweep runs one at a time, whatever `--jobs` is.
+- A hang that the budget left no room to retry counts as no answer. So a cell beside it that also has
+  an answer, and is wider than the fine steps, is `unfinished`.
 - The summary says that the budget ran out just when a larger one would make more runs. A hang that it
   left no room to retry counts, even if no region is `unfinished`.
 - If any region is ruled out, the summary's eighth line cautions that a match can hide between samples.
@@ -59,4 +66,13 @@
 - The journal keeps up to `max_output_bytes` of each stream, with U+FFFD for bytes that aren't UTF-8.
 - A range can't be negative, and a study with an unknown field is refused.
 - If the results folder is renamed during a sweep, the reports follow it.
-- A sweep that was stopped can't be resumed. It's run again, into a new folder.
+- An earlier run that failed, hung, was stopped or never ended uses up no attempt in a later sweep.
+- An earlier answer is ignored, even by the warning, if it lacks a number for a measurement, or either
+  stream is over `max_output_bytes`. That's its size as recorded, where U+FFFD takes three bytes.
+- Earlier answers differ if a measurement's number is written differently, as 14 and 14.0 are. Nothing
+  else that they printed counts. Of those that agree, the first folder's first one is reused.
+- An earlier journal's line is skipped if it isn't whole JSON with all of a closing line's fields, or
+  is a `reused` one with no `ran`. One that lacks only its line break is read.
+- The summary's count of reused answers comes after the caution's place, then any warning about earlier
+  answers, and last any warning about the simulator's file.
+- Earlier folders are read once, before the first run. A link in place of one of their files is refused.
