@@ -3,8 +3,9 @@
 import io
 import json { Json }
 import tasks
+import ./evidence { Amount }
 import ./simulator { Run }
-import ./study { Scenario }
+import ./study { Place, Scenario }
 
 data Entry is Json {
   time: Moment,
@@ -16,7 +17,11 @@ data Entry is Json {
   why: Text? = none,
   stdout: Text? = none,
   stderr: Text? = none,
+  ran: Moment? = none,  // For an answer that's reused, this is when its run ended.
 }
+
+// What a clean run printed, and when it ended.
+pub data Answer { place: Place, ran: Moment, output: Text, errors: Text }
 
 // The file stays open, so that running out of descriptors can't keep a run off the record.
 pub type Journal { file: io.File }
@@ -84,4 +89,41 @@ fn Journal.append(self, line: Entry) {
 fn Journal.ends_mid_line(self) -> Bool {
   size = @file.size()
   size > 0 and @file.read_exact(size - 1, 1) != "\n"
+}
+
+// Reads a line of an earlier sweep's journal. Returns none if it's damaged, or isn't of an answer.
+pub fn answer_in(line: [u8]) -> Answer? {
+  claim if result is some(answer) {
+    json.decode<Entry>(line) returns noted and is_line_of(noted, answer)
+  }
+
+  claim every answer: Answer {
+    if json.decode<Entry>(line) returns noted and is_line_of(noted, answer) { result == answer }
+  }
+
+  noted = json.decode<Entry>(line) catch _ { return none }
+  ran = match noted.event {
+    "matches" | "contradicts" => noted.time
+    "reused" => try noted.ran
+    else => return none
+  }
+
+  place = Place {
+    speed: try Amount.read(noted.speed),
+    grip: try Amount.read(noted.grip),
+    reaction: try Amount.read(noted.reaction),
+  }
+
+  Answer { place, ran, output: try noted.stdout, errors: try noted.stderr }
+}
+
+// The line closes a run that gave this answer, or says that the answer was reused.
+spec fn is_line_of(line: Entry, answer: Answer) -> Bool {
+  is_of_run = line.event == "matches" or line.event == "contradicts"
+  ((is_of_run and line.time == answer.ran) or (line.event == "reused" and line.ran == answer.ran))
+    and Amount.read(line.speed) == answer.place.speed
+    and Amount.read(line.grip) == answer.place.grip
+    and Amount.read(line.reaction) == answer.place.reaction
+    and line.stdout == answer.output
+    and line.stderr == answer.errors
 }

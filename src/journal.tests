@@ -1,5 +1,8 @@
 import sim
 import system { FakeDisk }
+import time
+import ./helpers { answer }
+import ./samples { Outcome }
 
 with Fs, Disk, FileInfo, FileControl = FakeDisk.new()
 
@@ -50,4 +53,51 @@ test "whatever fails, each line that was saved survives a power cut" {
   for speed in saved.filter_map(speed => speed) {
     expect entries().count(line => line?.speed == "{speed}") == 1
   }
+}
+
+fn answers() -> List<Answer> {
+  io.read("journal").split('\n').filter_map(line => answer_in(line))
+}
+
+test "an answer reads back with all that it printed" (output: Text, errors: Text) {
+  sim.set_max_delay(0ms)
+  journal = Journal.new(io.open_to_write("journal"))
+  journal.note_start(at_speed(40), 2)
+  _ = tasks.sleep(5s)
+  outcome = answer([each(:within, :too_low)])
+  journal.note_end(at_speed(40), 2, Run { outcome, output, errors })
+  place = Place { speed: 40, grip: 0.7, reaction: 1.5 }
+  expect answers() == [Answer { place, ran: Clock.now(), output, errors }]
+}
+
+test "a run that didn't end cleanly is no answer, whatever it printed" {
+  outcome: Outcome = each(:hung, :failed("it crashed"), :not_started("no room"), :interrupted)
+  journal = Journal.new(io.open_to_write("journal"))
+  journal.note_end(at_speed(40), 1, Run { outcome, output: `{"skid": 12}`, errors: "" })
+  expect answers().is_empty()
+}
+
+const reused_line = `{"time":"2027-01-06T10:00:00Z","event":"reused","speed":"52.5","grip":"0.7",`
+  + `"reaction":"1","attempt":1,"stdout":"{}","stderr":"é","ran":"2027-01-05T09:00:01.000001Z"}`
+
+test "an answer that was reused keeps the time of its run" {
+  expect answer_in(reused_line)?.ran == time.parse("2027-01-05T09:00:01.000001Z")
+}
+
+test "a line that's cut short anywhere is no answer" {
+  expect answer_in(reused_line.bytes[..each(0..reused_line.size)]) is none
+}
+
+test "a line with a field that's missing or unreadable is no answer" {
+  (good, bad): (Str, Str) = each(
+    (`"ran"`, `"run"`),
+    (`"stdout"`, `"out"`),
+    (`"stderr"`, `"err"`),
+    (`"52.5"`, `"fast"`),
+    (`"52.5"`, `"52.5000001"`),
+    (`"0.7"`, `"1e99"`),
+    (`"2027-01-05T`, `"yesterday `),
+    (`"event"`, `"event":"failed","event"`),
+  )
+  expect answer_in(reused_line.replace(good, bad)) is none
 }

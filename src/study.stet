@@ -30,6 +30,9 @@ pub data Study is Json {
 // The starting conditions at a point, as the simulator and the reports are given them.
 pub data Scenario { speed: Text, grip: Text, reaction: Text }
 
+// The same as numbers. Unlike a Point, it means the same in every study.
+pub data Place { speed: Amount, grip: Amount, reaction: Amount }
+
 pub data InvalidStudy { why: Text }
 
 pub fn read(source: [u8]) -> Study {
