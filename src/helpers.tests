@@ -1,6 +1,9 @@
-import ./evidence { Reading, Side }
+import ./earlier { Earlier }
+import ./evidence { Amount, Reading, Side }
 import ./grid { Cell, Grid, Point, Span, Steps }
+import ./journal { Answer }
 import ./samples { Outcome }
+import ./study { Place, Study }
 
 pub fn point(speed: Size, grip: Size = 0, reaction: Size = 0) -> Point {
   Point { speed, grip, reaction }
@@ -47,3 +50,14 @@ pub const box_study = """
     "timeout_seconds": 30
   }
   """
+
+// An answer at a speed of line_study.
+pub fn answer_at(speed: Amount, output: Str, errors: Str = "") -> Answer {
+  Answer { place: Place { speed, grip: 0.7, reaction: 1 }, ran: Moment.epoch(), output, errors }
+}
+
+pub fn earlier_with(given: Study, answers: [Answer]) -> Earlier {
+  var found = Earlier.new()
+  for each_answer in answers { found.add(given, each_answer) }
+  found
+}
