@@ -1,5 +1,6 @@
-// A line of JSON for the start and the end of every run, in the order in which they happened. Each
-// is on the disk before the sweep goes on, so the journal survives a kill or a power cut.
+// A line of JSON for the start and the end of every run, and one for every answer that's reused, in
+// the order in which they happened. Each is on the disk before the sweep goes on, so the journal
+// survives a kill or a power cut.
 import io
 import json { Json }
 import tasks
@@ -52,6 +53,21 @@ pub fn Journal.note_end(self, scenario: Scenario, attempt: Int, run: Run) {
 
   start = entry(run.outcome.label(), scenario, attempt)
   @append(Entry { ..start, why: run.outcome.why(), stdout: run.output, stderr: run.errors })
+}
+
+pub fn Journal.note_reuse(self, scenario: Scenario, answer: Answer) {
+  claim if succeeds { Journal.append returned _ }
+  claim Journal.append.calls.size <= 1
+  claim before Journal.append(_, line) {
+    line.event == "reused" and line.ran == answer.ran and names_run(line, scenario, 1)
+  }
+
+  claim before Journal.append(_, line) {
+    line.stdout == answer.output and line.stderr == answer.errors
+  }
+
+  start = entry("reused", scenario, 1)
+  @append(Entry { ..start, stdout: answer.output, stderr: answer.errors, ran: answer.ran })
 }
 
 spec fn names_run(line: Entry, scenario: Scenario, attempt: Int) -> Bool {

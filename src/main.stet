@@ -20,7 +20,8 @@ claim never uses simulator.launch except [sweep.Sweep.run_once]
 claim never uses sweep.Sweep.run_once except [sweep.Sweep.run]
 
 // Nothing else adds a line to the journal.
-claim never uses journal.Journal.append except [sweep.Sweep.run_once]
+claim never uses journal.Journal.append except [sweep.Sweep.run_once, journal.Journal.note_reuse]
+claim never uses journal.Journal.note_reuse except [sweep.Sweep.run]
 
 // Once a sweep has begun, it writes only through what it opened then. By the time it ends, the name
 // of its folder may belong to another sweep. Only the simulator's file is read again by its name.

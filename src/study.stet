@@ -61,7 +61,9 @@ fn Range.span(self) -> Span {
 
 fn Range.step(self) -> Step { @coarse_step.units / @fine_step.units }
 
-pub fn Range.value_at(self, position: Size) -> Text { amount_text(@from + @fine_step * position) }
+fn Range.amount_at(self, position: Size) -> Amount { @from + @fine_step * position }
+
+pub fn Range.value_at(self, position: Size) -> Text { amount_text(@amount_at(position)) }
 
 pub fn amount_text(amount: Amount) -> Text { amount.text().without_trailing_zeros() }
 
@@ -83,10 +85,15 @@ pub fn Study.grid(self) -> Grid {
   }
 }
 
-pub fn Study.scenario_at(self, point: Point) -> Scenario {
-  Scenario {
-    speed: @speed.value_at(point.speed),
-    grip: @grip.value_at(point.grip),
-    reaction: @reaction.value_at(point.reaction),
+pub fn Study.place_at(self, point: Point) -> Place {
+  Place {
+    speed: @speed.amount_at(point.speed),
+    grip: @grip.amount_at(point.grip),
+    reaction: @reaction.amount_at(point.reaction),
   }
+}
+
+pub fn Study.scenario_at(self, point: Point) -> Scenario {
+  Place { speed, grip, reaction } = @place_at(point)
+  Scenario { speed: amount_text(speed), grip: amount_text(grip), reaction: amount_text(reaction) }
 }

@@ -3,6 +3,7 @@ import exec
 import io
 import system
 import tasks
+import ./earlier { Earlier, Judged }
 import ./grid { Point, has_no_repeats }
 import ./journal { Journal }
 import ./plan { Attempts, Batch, Plan, Terms, is_settled, is_whole_sweep }
@@ -10,7 +11,13 @@ import ./samples { Outcome, Sample }
 import ./simulator
 import ./study { Scenario, Study }
 
-pub data Sweep { study: Study, program: Setting, journal: Journal, jobs: Int }
+pub data Sweep {
+  study: Study,
+  program: Setting,
+  journal: Journal,
+  jobs: Int,
+  earlier: Earlier? = none,  // This is none without --reuse.
+}
 
 pub type Ending = finished | interrupted | cannot_start(why: Text)
 
@@ -18,11 +25,13 @@ pub type Ending = finished | interrupted | cannot_start(why: Text)
 // returned has every run that was made. It fails only if the journal can't be written.
 pub fn Sweep.run(self) -> (Plan, Ending) {
   claim if succeeds {
-    simulator.launch.calls.size == result.0.spent <= @study.budget
+    simulator.launch.calls.size + Journal.note_reuse.calls.size == result.0.spent <= @study.budget
   }
 
   // A sweep that lost a line of its journal doesn't go on to its reports.
-  claim if succeeds { Sweep.run_once never failed }
+  claim if succeeds {
+    Sweep.run_once never failed and Journal.note_reuse never failed
+  }
 
   // The plan has just the samples that the runs gave.
   claim if succeeds {
@@ -80,14 +89,17 @@ pub fn Sweep.run(self) -> (Plan, Ending) {
 // The samples are in the batch's order, whatever order they finish in.
 fn Sweep.run_batch(self, batch: Batch) -> List<Sample> {
   claim if succeeds {
-    simulator.launch.calls.size == result.sum(sample => sample.retries + 1)
+    simulator.launch.calls.size + Journal.note_reuse.calls.size
+      == result.sum(sample => sample.retries + 1)
   }
 
   claim if succeeds {
     result.sum(sample => sample.retries + 1) <= batch.points.size * batch.attempts
   }
 
-  claim if succeeds { Sweep.run_once never failed }
+  claim if succeeds {
+    Sweep.run_once never failed and Journal.note_reuse never failed
+  }
 
   // Each sample is of a point that was handed out, and no point has two.
   claim if succeeds {
@@ -122,7 +134,9 @@ fn Sweep.run_batch(self, batch: Batch) -> List<Sample> {
 
   made = tasks.map(batch.points, max_tasks: @jobs, point => {
     // A task that fails cancels the others too, so only the journal may make it fail.
-    claim if fails { Journal.note_start failed or Journal.note_end failed }
+    claim if fails {
+      Journal.note_start failed or Journal.note_end failed or Journal.note_reuse failed
+    }
 
     if is_stopped() { return none }
     sample = @run_point(point, batch.attempts)
@@ -173,17 +187,40 @@ fn Sweep.run_point(self, point: Point, attempts: Attempts) -> Sample {
     scenario == @study.scenario_at(point) and attempt == Sweep.run_once.calls.size + 1
   }
 
-  claim if succeeds {
-    last Sweep.run_once returned outcome and result.outcome == outcome
+  claim if succeeds and @reusable_at(point) is none {
+    Journal.note_reuse never called
+      and last Sweep.run_once returned outcome
+      and result.outcome == outcome
   }
 
-  claim if succeeds { Sweep.run_once never failed }
+  // An earlier answer takes the place of the first attempt, and is on the record like one.
+  claim if @reusable_at(point) is not none { simulator.launch never called }
+  claim if succeeds and @reusable_at(point) is some(judged) {
+    result == Sample { point, retries: 0, outcome: judged.outcome() }
+      and Journal.note_reuse returned _
+  }
+
+  claim before Journal.note_reuse(_, scenario, answer) {
+    scenario == @study.scenario_at(point) and @reusable_at(point)?.answer == answer
+  }
+
+  claim if succeeds {
+    Sweep.run_once never failed and Journal.note_reuse never failed
+  }
+
   claim if succeeds and is_stopped never returned true { is_settled(result, attempts) }
   claim simulator.launch.calls.size <= attempts
   claim if succeeds { result.point == point and result.retries < attempts }
-  claim if succeeds { simulator.launch.calls.size == result.retries + 1 }
+  claim if succeeds {
+    simulator.launch.calls.size + Journal.note_reuse.calls.size == result.retries + 1
+  }
 
   scenario = @study.scenario_at(point)
+  if @reusable_at(point) is some(judged) {
+    @journal.note_reuse(scenario, judged.answer)
+    return Sample { point, outcome: judged.outcome() }
+  }
+
   var attempt = 1
   loop {
     invariant 1 <= attempt <= attempts
@@ -197,6 +234,10 @@ fn Sweep.run_point(self, point: Point, attempts: Attempts) -> Sample {
 
     attempt += 1
   }
+}
+
+fn Sweep.reusable_at(self, point: Point) -> Judged? {
+  (try @earlier).reusable_at(@study.place_at(point))
 }
 
 fn Sweep.run_once(self, scenario: Scenario, attempt: Int) -> Outcome {

@@ -2,7 +2,8 @@ import exec { FakeExec, FakeStreams, Script, Scripts }
 import io
 import json
 import system { FakeDisk }
-import ./helpers { line_study }
+import ./evidence
+import ./helpers { answer_at, earlier_with, line_study }
 
 with Exec, Scripts = FakeExec.new(),
   Net = FakeStreams.new(),
@@ -24,12 +25,13 @@ fn sweep(jobs: Int, budget: Size = 20) -> (Plan, Ending) {
   sweep_study(Study { ..study.read(line_study), budget }, jobs)
 }
 
-fn sweep_study(given: Study, jobs: Int) -> (Plan, Ending) {
+fn sweep_study(given: Study, jobs: Int, take earlier: Earlier? = none) -> (Plan, Ending) {
   Sweep {
     study: given,
     program: "sim",
     journal: Journal.new(io.open_to_write("journal")),
     jobs,
+    earlier,
   }.run()
 }
 
@@ -124,4 +126,27 @@ test "a cancel stops the runs under way, and records them" {
   (progress, ending) = tasks.cancel_when(() => sweep(2), () => { _ = tasks.sleep(500ms) })
   expect describe(progress) == "40 interrupted, 60 interrupted" and ending == :interrupted
   expect journal_events("60") == ["start", "interrupted"] and journal_events("80").is_empty()
+}
+
+// Earlier sweeps got the usual answers at these speeds.
+fn sweep_after(speeds: [Int], jobs: Int, budget: Size = 20) -> (Plan, Ending) {
+  given = Study { ..study.read(line_study), budget }
+  answers = speeds.map(speed => answer_at(evidence.Amount(speed), "\{\"skid\": {speed / 5}}"))
+  sweep_study(given, jobs, earlier_with(given, answers))
+}
+
+test "an earlier answer takes a launch's place, and one run of the budget" {
+  answer_all()
+  Exec.register("sim", hang, ["60"])
+  Exec.register_once("sim", hang, ["80"])
+  (progress, _) = sweep_after([60, 70, 75], jobs: each(1, 4), budget: 6)
+  expect describe(progress) == "40 contradicts, 60 matches, 80+ contradicts, 50 matches, 70 matches"
+  expect Exec.calls.map(call => call[1]).sorted() == ["40", "50", "80", "80"]
+  expect journal_events("60") == ["reused"] and journal_events("75").is_empty()
+}
+
+test "a sweep fails if a reused answer can't go in its journal" {
+  Disk.free_bytes = 0
+  expect sweep_after([40, 60, 80], jobs: 2) fails io.Error { reason: :full, .. }
+  expect Exec.calls.is_empty()
 }

@@ -5,7 +5,8 @@ import ./regions { Region }
 import ./samples { Outcome, Sample }
 import ./study { Study }
 
-// Has a row for each launch of the simulator, in the order in which the points were chosen.
+// Has a row for each launch of the simulator and each answer that was reused, in the order in which
+// the points were chosen.
 pub fn runs(study: Study, samples: [Sample]) -> Text {
   var out =
     table_with(["run"] + point_columns + ["attempt", "result", "why"] + value_columns(study))
