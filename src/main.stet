@@ -1,13 +1,15 @@
-// sweep STUDY --simulator PROGRAM --out FOLDER [--jobs N]
+// sweep STUDY --simulator PROGRAM --out FOLDER [--jobs N] [--reuse FOLDER]...
 import cli
 import io
 import json
 import sockets
 import system
 import tasks
+import ./earlier { Earlier }
 import ./fingerprint { Fingerprint }
 import ./journal { Journal }
 import ./plan { Plan }
+import ./reuse
 import ./simulator
 import ./study { Study }
 import ./summary
@@ -52,6 +54,7 @@ data Options {
   simulator: cli.Setting,  // the program to run, which is given SPEED GRIP REACTION
   out: cli.File,           // a new or empty folder for the results
   jobs: Jobs = 4,          // how many simulators to run at once
+  reuse: List<cli.File>,   // an earlier sweep's results, whose answers needn't be run again
 }
 
 Options is cli.Cli {
@@ -59,6 +62,7 @@ Options is cli.Cli {
   simulator as "--simulator PROGRAM"
   out as "--out FOLDER"
   jobs as "-j --jobs"
+  reuse as "--reuse FOLDER"
 }
 
 type Jobs = Int where it >= 1
@@ -71,6 +75,9 @@ data Refused { why: Text }
 
 // Checks everything that can be checked before the first run, and then claims the folder.
 fn prepare(options: Options) -> (Sweep, Fingerprint, io.Folder) {
+  // Nothing is created until every earlier folder has been accepted.
+  claim before io.Folder.open_or_create(_) { read_earlier returned _ }
+
   source = io.read(options.study.path())
   given = study.read(source) catch e { fail Refused { why: "{options.study.text()}: {e.why}" } }
   program = options.simulator.setting()
@@ -79,6 +86,7 @@ fn prepare(options: Options) -> (Sweep, Fingerprint, io.Folder) {
   }
 
   at_start = Fingerprint.of(program)
+  found = read_earlier(options, given, at_start)
 
   // An earlier sweep's record is never replaced. If two start at once, only one can save its study.
   out = io.Folder.open_or_create(options.out.path())
@@ -86,7 +94,24 @@ fn prepare(options: Options) -> (Sweep, Fingerprint, io.Folder) {
   out.save_new("study.json", source)
   out.save_new("simulator.json", "{json.encode(at_start)}\n")
   record = Journal.new(out.open_to_write("journal.jsonl"))
-  (Sweep { study: given, program, journal: record, jobs: options.jobs }, at_start, out)
+  work = Sweep { study: given, program, journal: record, jobs: options.jobs, earlier: found }
+  (work, at_start, out)
+}
+
+// Returns none without --reuse.
+fn read_earlier(options: Options, given: Study, today: Fingerprint) -> Earlier? {
+  if options.reuse.is_empty() { return none }
+  found = reuse.read(options.reuse, given, today) catch e { fail Refused { why: e.why } }
+
+  // Results below an earlier folder would change it. The folder itself is refused as not empty.
+  out = options.out.path()
+  for folder in options.reuse {
+    if io.is_within(out, folder.path()) and not io.is_within(folder.path(), out) {
+      fail Refused { why: "can't reuse {folder.text()}: {options.out.text()} is inside it" }
+    }
+  }
+
+  found
 }
 
 // Returns the summary. That's saved last, so a folder that has one has all the other reports.

@@ -5,6 +5,9 @@ import ./samples { Sample }
 import ./study { Range, Study, amount_text }
 import ./sweep { Ending }
 
+// A later sweep looks for these words, and won't reuse a folder that has them.
+pub const simulator_warning = "Warning: the simulator's file changed during the sweep."
+
 pub fn describe(
   study: Study,
   ending: Ending,
@@ -27,9 +30,7 @@ pub fn describe(
 
     """
   if caution(study, regions) is some(line) { text.add("{line}\n") }
-  if has_simulator_changed {
-    text.add("Warning: the simulator's file changed during the sweep.\n")
-  }
+  if has_simulator_changed { text.add("{simulator_warning}\n") }
 
   text
 }

@@ -1,0 +1,147 @@
+// These tests run the real main on a simulated machine.
+import exec { Script }
+import tasks
+import server/scenarios {
+  CommandResult, main_host, read_file, remove_file, run_command, start_command, write_file,
+}
+import ./helpers { line_study }
+import ./main
+
+with scenarios
+
+fn command(out: Str, program: Str = "./sim") -> Text {
+  "study.json --simulator {program} --out {out}"
+}
+
+// The skid is a fifth of the speed. The folders one and two each have a whole sweep of seven runs.
+fn after_two_sweeps(scene: fn()) {
+  files: List<(Str, [u8])> = [("study.json", line_study), ("sim", "abc"), ("twin", "abc")]
+  scenarios.run(main.main, autostart: false, files: files, () => {
+    for speed in 40..=80 by 5 {
+      script = Script { steps: [:sleep(1s), :stdout("\{\"skid\": {speed / 5}}")] }
+      for program in ["./sim", "./twin", "sim"] { Exec.register(program, script, ["{speed}"]) }
+    }
+
+    for out in ["one", "two"] { expect run_command(command(out)).exit_code == 0 }
+    scene()
+  })
+}
+
+fn launches_since() -> Int { Exec.calls.size - 14 }
+
+fn expect_refusal(arguments: Str, message: Str) {
+  before = whole_disk()
+  expect run_command(arguments) == CommandResult { exit_code: 2, stderr: "sweep: {message}\n" }
+  expect launches_since() == 0 and whole_disk() == before
+}
+
+fn whole_disk() -> (Map<Text, List<u8>>, List<Text>) {
+  var files = Map<Text, List<u8>>(), folders = List<Text>()
+  main_host().edit_disk(disk => {
+    files = disk.files
+    folders = disk.folders.keys()
+  })
+
+  // The fake disk keeps a removed file for a while, under a name that no program can use.
+  files.retain((name, _) => not name.starts_with("\0"))
+  (files, folders)
+}
+
+test "the same simulator's answers are reused, whatever its name" {
+  after_two_sweeps(() => {
+    expect run_command("{command("out", each("./sim", "./twin"))} --reuse one").exit_code == 0
+    expect launches_since() == 0 and read_file("out/runs.csv") == read_file("one/runs.csv")
+  })
+}
+
+table Flaw          | why: Str {
+  no_journal        | `"two/journal.jsonl": no such file or folder`
+  journal_denied    | `"two/journal.jsonl": access is denied`
+  journal_is_folder | `"two/journal.jsonl": it's a folder`
+  no_record         | `"two/simulator.json": no such file or folder`
+  torn_record       | "its simulator.json can't be read: must be JSON, but ends too soon"
+  null_checksum     | "it has no checksum of its simulator"
+  other_checksum    | "its simulator's checksum differs from today's"
+  summary_warns     | "its summary warns that the simulator's file changed"
+  summary_denied    | `"two/summary.txt": access is denied`
+}
+
+fn Flaw.make(self) {
+  match self {
+    :no_journal => remove_file("two/journal.jsonl")
+    :journal_denied => main_host().edit_disk(disk => disk.denied = ["two/journal.jsonl"])
+    :journal_is_folder => {
+      remove_file("two/journal.jsonl")
+      write_file("two/journal.jsonl/inner", "")
+    }
+    :no_record => remove_file("two/simulator.json")
+    :torn_record => write_file("two/simulator.json", `{"program":"./sim"`)
+    :null_checksum => write_file("two/simulator.json", `{"program":"./sim","sha256":null}`)
+    :other_checksum => write_file("two/simulator.json", `{"program":"./sim","sha256":"0123"}`)
+    :summary_warns => write_file("two/summary.txt", "Runs: 7\n{simulator_warning}\n")
+    :summary_denied => main_host().edit_disk(disk => disk.denied = ["two/summary.txt"])
+  }
+}
+
+test "one folder's flaw refuses the sweep, wherever that folder is named" {
+  after_two_sweeps(() => {
+    flaw = each(Flaw.all)
+    flaw.make()
+    folders = each("--reuse one --reuse two", "--reuse two --reuse one")
+    expect_refusal("{command("out")} {folders}", "can't reuse two: {flaw.why}")
+  })
+}
+
+test "a folder that isn't there is refused, even if it's the new one" {
+  after_two_sweeps(() => {
+    expect_refusal("{command("out")} --reuse out", `can't reuse out: "out": no such file or folder`)
+  })
+}
+
+test "nothing is reused if today's simulator has no checksum, even if the earlier one had none" {
+  after_two_sweeps(() => {
+    why = "today's simulator has no checksum, as its name has no slash or its file can't be read"
+    expect_refusal("{command("out", "sim")} --reuse two", "can't reuse two: {why}")
+    Flaw.null_checksum.make()
+    expect_refusal(
+      "{command("out", "sim")} --reuse two",
+      "can't reuse two: {Flaw.null_checksum.why}",
+    )
+  })
+}
+
+test "the new results can't go in an earlier folder, or below it" {
+  after_two_sweeps(() => {
+    expect_refusal("{command("one")} --reuse one", "one isn't empty")
+    expect_refusal(
+      "{command("./two/more/out")} --reuse one --reuse two",
+      "can't reuse two: ./two/more/out is inside it",
+    )
+  })
+}
+
+test "a sweep whose simulator changed is refused, though the change has been undone" {
+  after_two_sweeps(() => {
+    process = start_command(command("changed"))
+    _ = tasks.sleep(1500ms)
+    write_file("sim", "abd")
+    expect process.wait_for_exit(1m) == 1
+    write_file("sim", "abc")
+    expect run_command("{command("out")} --reuse changed").stderr
+      == "sweep: can't reuse changed: {Flaw.summary_warns.why}\n"
+  })
+}
+
+test "a sweep that was killed is continued" {
+  after_two_sweeps(() => {
+    process = start_command(command("killed"))
+    _ = tasks.sleep(1500ms)
+    process.signal(:kill)
+    expect process.wait_for_exit(1m) == 137 and read_file("killed/summary.txt") is none
+    expect launches_since() == 5
+
+    // Only the coarse grid's three runs had ended.
+    expect run_command("{command("out")} --reuse killed").exit_code == 0
+    expect launches_since() == 9 and read_file("out/runs.csv") == read_file("one/runs.csv")
+  })
+}
