@@ -117,11 +117,12 @@ fn read_earlier(options: Options, given: Study, today: Fingerprint) -> Earlier? 
 // Returns the summary. That's saved last, so a folder that has one has all the other reports.
 fn save_reports(
   out: io.Folder,
-  given: Study,
+  work: Sweep,
   progress: Plan,
   ending: Ending,
   has_simulator_changed: Bool,
 ) -> Text {
+  given = work.study
   samples = progress.samples()
   regions = progress.regions()
   resolved = regions.filter(region => region.verdict.is_resolved)
@@ -130,7 +131,7 @@ fn save_reports(
   out.save("matches.csv", tables.matches(given, samples))
   out.save("resolved.csv", tables.regions(given, resolved))
   out.save("unresolved.csv", tables.regions(given, unresolved))
-  text = summary.describe(given, ending, samples, regions, has_simulator_changed)
+  text = summary.describe(given, ending, samples, regions, has_simulator_changed, work.earlier)
   out.save("summary.txt", text)
   text
 }
@@ -141,7 +142,7 @@ fn sweep_and_report(work: Sweep, at_start: Fingerprint, out: io.Folder) -> u8 {
   // A signal cancels this task, and the runs that were made by then still have to be reported.
   tasks.uncanceled(forever, () => {
     has_changed = at_start.has_changed(work.program)
-    io.write_stdout(save_reports(out, work.study, progress, ending, has_changed))
+    io.write_stdout(save_reports(out, work, progress, ending, has_changed))
     if ending is :finished and not has_changed { 0 } else { 1 }
   })
 }

@@ -132,6 +132,15 @@ test "a sweep whose simulator changed is refused, though the change has been und
   })
 }
 
+test "the count of reused answers is given even if it's 0, and retries count as runs" {
+  after_two_sweeps(() => {
+    write_file("one/journal.jsonl", "")
+    Exec.register_once("./sim", Script { steps: [:sleep(24h)] }, ["60"])
+    expect run_command("{command("out")} --reuse one").stdout.lines().last()
+      == "Reused from earlier sweeps: 0 of 8 runs"
+  })
+}
+
 test "a sweep that was killed is continued" {
   after_two_sweeps(() => {
     process = start_command(command("killed"))

@@ -1,4 +1,5 @@
 // A few lines that tell a reader how far the sweep got, and what it found.
+import ./earlier { Earlier }
 import ./grid { Point, Span }
 import ./regions { Region, Verdict }
 import ./samples { Sample }
@@ -14,14 +15,16 @@ pub fn describe(
   samples: [Sample],
   regions: [Region],
   has_simulator_changed: Bool = false,
+  earlier: Earlier? = none,
 ) -> Text {
+  runs = samples.sum(sample => sample.run_count())
   matching = samples.filter(sample => sample.matches()).map(sample => sample.point)
   contradicting = samples.count(sample => sample.contradicts())
   unanswered = samples.count(sample => not sample.is_answered())
   open = regions.filter(region => region.verdict is not :ruled_out)
   var text = """
     {headline(study, ending, samples, regions)}
-    Runs: {samples.sum(sample => sample.run_count())} of a budget of {study.budget}
+    Runs: {runs} of a budget of {study.budget}
     Samples: {matching.size} matching, {contradicting} contradicting, {unanswered} with no answer
     Resolved regions: {tally(regions, is_resolved: true)}
     Unresolved regions: {tally(regions, is_resolved: false)}
@@ -30,6 +33,12 @@ pub fn describe(
 
     """
   if caution(study, regions) is some(line) { text.add("{line}\n") }
+  if earlier is some(found) {
+    // A point is run only if it has no answer to reuse, as Sweep.run_point claims.
+    reused = samples.count(sample => found.reusable_at(study.place_at(sample.point)) is not none)
+    text.add("Reused from earlier sweeps: {reused} of {runs} runs\n")
+  }
+
   if has_simulator_changed { text.add("{simulator_warning}\n") }
 
   text

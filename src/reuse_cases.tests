@@ -1,0 +1,150 @@
+// The owner's cases of reuse, each with all that it prints.
+import exec { Script }
+import json
+import server/scenarios { CommandResult, read_file, run_command, write_file }
+import ./helpers { line_study }
+import ./main
+
+with scenarios
+
+// The skids from 13.5 to 14.5 match.
+const narrow_study = line_study.replace(`12, "tolerance": 2.5`, `14, "tolerance": 0.5`)
+
+const narrow_summary = """
+  Nothing is left to refine.
+  Runs: 6 of a budget of 20
+  Samples: 1 matching, 5 contradicting, 0 with no answer
+  Resolved regions: 0 matches, 3 ruled_out
+  Unresolved regions: 2 boundary, 0 failed_run, 0 unfinished
+  Matching samples: within speed 70, grip 0.7, reaction 1
+  Not ruled out: within speed 65 to 75, grip 0.7, reaction 1
+  Caution: a match can hide between samples, in ruled-out regions as wide as speed 20. Check with smaller steps.
+
+  """
+
+fn output_of(skid: Str, rest: Str) -> Text { "\{\"skid\": {skid}, \"rest\": {rest}}\n" }
+
+// From now on, the simulator answers at these speeds, and crashes at the others.
+fn answer_only_at(speeds: [Int]) {
+  for speed in 40..=80 by 5 {
+    answer = Script { steps: [:stdout(output_of("{speed / 5}", "{speed - 20}"))] }
+    Exec.register("./sh", if speeds.has(speed) { answer } else { Script { code: 3 } }, ["{speed}"])
+  }
+}
+
+fn sweep(source: Str, options: Str) -> CommandResult {
+  write_file("study.json", source)
+  run_command("study.json --simulator ./sh {options}")
+}
+
+// The folder first has a sweep that ran out of budget, and second has one that continued it.
+fn after_two_sweeps(scene: fn()) {
+  scenarios.run(main.main, autostart: false, files: [("sh", "a shell")], () => {
+    answer_only_at([40, 60, 70, 80])
+    summary = """
+      The budget ran out with regions still to refine.
+      Runs: 4 of a budget of 4
+      Samples: 1 matching, 3 contradicting, 0 with no answer
+      Resolved regions: 0 matches, 1 ruled_out
+      Unresolved regions: 0 boundary, 0 failed_run, 2 unfinished
+      Matching samples: within speed 70, grip 0.7, reaction 1
+      Not ruled out: within speed 60 to 80, grip 0.7, reaction 1
+      Caution: a match can hide between samples, in ruled-out regions as wide as speed 20. Check with smaller steps.
+
+      """
+    expect sweep(narrow_study.replace(`"budget": 20`, `"budget": 4`), "--out first")
+      == CommandResult { stdout: summary }
+
+    answer_only_at([45, 50, 55, 65, 75])
+    expect sweep(narrow_study, "--out second --reuse first")
+      == CommandResult { stdout: narrow_summary + "Reused from earlier sweeps: 4 of 6 runs\n" }
+    scene()
+  })
+}
+
+fn run_line(event: Str, speed: Str, ending: Str = "") -> Text {
+  `{"time":"2027-01-05T09:00:01.000001Z","event":"`
+    + event
+    + `","speed":"`
+    + speed
+    + `","grip":"0.7","reaction":"1","attempt":1`
+    + ending
+    + "}\n"
+}
+
+// A run's two lines in a journal.
+fn run_of(event: Str, speed: Str, output: Str, why: Text? = none) -> Text {
+  reason = why.map(text => ",\"why\":{json.quote(text)}") else ""
+  run_line("start", speed)
+    + run_line(event, speed, "{reason},\"stdout\":{json.quote(output)},\"stderr\":\"\"")
+}
+
+test "answers that were reused are reused again, on another grid and against other evidence" {
+  after_two_sweeps(() => {
+    answer_only_at([45, 50, 55])
+    source = line_study
+      .replace(`"from": 40, "to": 80, "coarse_step": 20`, `"from": 50, "to": 80, "coarse_step": 10`)
+      .replace(`"skid", "measured": 12, "tolerance": 2.5`, `"rest", "measured": 37, "tolerance": 3`)
+    summary = """
+      Nothing is left to refine.
+      Runs: 6 of a budget of 20
+      Samples: 2 matching, 4 contradicting, 0 with no answer
+      Resolved regions: 1 matches, 2 ruled_out
+      Unresolved regions: 2 boundary, 0 failed_run, 0 unfinished
+      Matching samples: within speed 55 to 60, grip 0.7, reaction 1
+      Not ruled out: within speed 50 to 65, grip 0.7, reaction 1
+      Caution: a match can hide between samples, in ruled-out regions as wide as speed 10. Check with smaller steps.
+      Reused from earlier sweeps: 4 of 6 runs
+
+      """
+    expect sweep(source, "--out third --reuse second") == CommandResult { stdout: summary }
+
+    write_file(
+      "third/summary.txt",
+      summary + "Warning: the simulator's file changed during the sweep.\n",
+    )
+    refusal = sweep(narrow_study, "--out eighth --reuse third")
+    expect refusal.exit_code == 2 and refusal.stdout == "" and refusal.stderr.contains("third")
+  })
+}
+
+test "a hang, a crash and a line that's cut short are no answers" {
+  after_two_sweeps(() => {
+    answer_only_at([45, 50, 55, 60, 70, 75, 80])
+    journal = [
+      run_of("contradicts", "40", output_of("8", "20")),
+      run_of("hung", "60", output_of("14", "40"), "it didn't finish within timeout_seconds"),
+      run_of("failed", "70", output_of("9", "50"), "it exited with code 1"),
+      run_of("contradicts", "80", output_of("16", "60")).cut_text(`\": 60`).0 + "\n",
+      run_of("contradicts", "65", output_of("13", "45")),
+      run_of("contradicts", "75", output_of("15", "55")).cut_text("tradicts").0,
+    ]
+    write_file("first/journal.jsonl", journal.join(""))
+    expect sweep(narrow_study, "--out fourth --reuse first")
+      == CommandResult { stdout: narrow_summary + "Reused from earlier sweeps: 2 of 6 runs\n" }
+  })
+}
+
+test "a point whose answers differ is run, but an answer with no skid is ignored" {
+  after_two_sweeps(() => {
+    answer_only_at([45, 50, 55, 60])
+    journal = [
+      run_of("contradicts", "40", output_of("8", "20")),
+      run_of("contradicts", "60", output_of("15", "40")),
+      run_of("contradicts", "80", "\{\"rest\": 60}\n"),
+    ]
+    write_file("first/journal.jsonl", journal.join(""))
+    expect sweep(narrow_study, "--out fifth --reuse first --reuse second")
+      == CommandResult { stdout: narrow_summary + "Reused from earlier sweeps: 5 of 6 runs\n" }
+  })
+}
+
+test "a folder with another checksum is refused" {
+  after_two_sweeps(() => {
+    checksum = "0123456789abcdef".repeat(4)
+    write_file("first/simulator.json", "\{\"program\":\"./sh\",\"sha256\":\"{checksum}\"}\n")
+    refusal = sweep(narrow_study, "--out seventh --reuse second --reuse first")
+    expect refusal.exit_code == 2 and refusal.stdout == "" and refusal.stderr.contains("checksum")
+    expect read_file("seventh/study.json") is none
+  })
+}
