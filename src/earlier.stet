@@ -1,6 +1,8 @@
 // The answers of earlier sweeps, judged afresh against today's study.
+import ./bounds { Bounds, is_within, places_within }
 import ./evidence { Reading }
 import ./journal { Answer }
+import ./regions { Region }
 import ./samples { Outcome }
 import ./study { Place, Study }
 
@@ -14,6 +16,8 @@ data Known { first: Judged, is_disputed: Bool }
 
 pub type Earlier {
   known: Map<Place, Known> = Map(),
+  // Where any answer fits today's evidence, even one that's disputed.
+  fitting: Set<Place> = Set(),
   // Every answer that wasn't ignored, in the order in which they were read.
   pub readonly taken: ProofOnly<List<Judged>> = proof_only([]),
 }
@@ -25,6 +29,14 @@ pub type Earlier {
   claim every place, known in @known {
     known.is_disputed == not all_give(@taken, place, known.first.readings)
   }
+
+  claim every place: Place { @fitting.has(place) == any_fits(@taken, place) }
+
+spec fn any_fits(taken: [Judged], place: Place) -> Bool {
+  any judged in taken {
+    judged.answer.place == place and every reading in judged.readings { reading.side is :within }
+  }
+}
 
 spec fn all_give(taken: [Judged], place: Place, readings: [Reading]) -> Bool {
   every judged in taken {
@@ -40,6 +52,7 @@ pub fn Earlier.add(edit self, study: Study, answer: Answer) {
 
   judged = judge(study, answer) else return
   @taken = proof_only(@taken + [judged])
+  if judged.outcome().matches() { _ = @fitting.add(answer.place) }
   if edit @known.get(answer.place) is some(known) {
     if judged.readings != known.first.readings { known.is_disputed = true }
   } else {
@@ -75,4 +88,18 @@ pub fn Earlier.reusable_at(self, place: Place) -> Judged? {
 
   known = try @known.get(place)
   if known.is_disputed { none } else { known.first }
+}
+
+// Returns the places where an earlier answer fits, in a ruled-out region or on its border. None of
+// those was reused, since no region with a sample that fits is ruled out.
+pub fn Earlier.fits_ruled_out(self, study: Study, regions: [Region]) -> List<Place> {
+  claim every place: Place {
+    result.has(place)
+      == (any_fits(@taken, place) and any region in regions {
+        region.verdict is :ruled_out and is_within(place, Bounds.of_cell(study, region.cell))
+      })
+  }
+
+  ruled_out = regions.filter(region => region.verdict is :ruled_out)
+  places_within(ruled_out.map(region => Bounds.of_cell(study, region.cell)), @fitting.keys())
 }

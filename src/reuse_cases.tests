@@ -139,6 +139,26 @@ test "a point whose answers differ is run, but an answer with no skid is ignored
   })
 }
 
+test "earlier answers that fit in ruled-out regions get a warning, even off the grid" {
+  after_two_sweeps(() => {
+    answer_only_at([45, 50, 55])
+    journal = [
+      run_of("matches", "50", output_of("14", "30")),
+      run_of("matches", "52.5", output_of("13.5", "32.5")),
+      run_of("matches", "72.5", output_of("14.5", "52.5")),
+      run_of("matches", "45", output_of("9", "25")),
+    ]
+    write_file("first/journal.jsonl", journal.join(""))
+    ending = """
+      Reused from earlier sweeps: 6 of 6 runs
+      Warning: earlier answers fit in ruled-out regions, within speed 50 to 52.5, grip 0.7, reaction 1.
+
+      """
+    expect sweep(narrow_study, "--out sixth --reuse second --reuse first")
+      == CommandResult { stdout: narrow_summary + ending }
+  })
+}
+
 test "a folder with another checksum is refused" {
   after_two_sweeps(() => {
     checksum = "0123456789abcdef".repeat(4)

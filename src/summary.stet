@@ -1,5 +1,7 @@
 // A few lines that tell a reader how far the sweep got, and what it found.
+import ./bounds { Bounds }
 import ./earlier { Earlier }
+import ./evidence { Amount }
 import ./grid { Point, Span }
 import ./regions { Region, Verdict }
 import ./samples { Sample }
@@ -28,8 +30,8 @@ pub fn describe(
     Samples: {matching.size} matching, {contradicting} contradicting, {unanswered} with no answer
     Resolved regions: {tally(regions, is_resolved: true)}
     Unresolved regions: {tally(regions, is_resolved: false)}
-    Matching samples: {bounds(study, matching)}
-    Not ruled out: {bounds(study, open.flat_map(region => region.cell.corners()))}
+    Matching samples: {describe_points(study, matching)}
+    Not ruled out: {describe_points(study, open.flat_map(region => region.cell.corners()))}
 
     """
   if caution(study, regions) is some(line) { text.add("{line}\n") }
@@ -37,6 +39,9 @@ pub fn describe(
     // A point is run only if it has no answer to reuse, as Sweep.run_point claims.
     reused = samples.count(sample => found.reusable_at(study.place_at(sample.point)) is not none)
     text.add("Reused from earlier sweeps: {reused} of {runs} runs\n")
+    if Bounds.around(found.fits_ruled_out(study, regions)) is some(box) {
+      text.add("Warning: earlier answers fit in ruled-out regions, {describe_box(box)}.\n")
+    }
   }
 
   if has_simulator_changed { text.add("{simulator_warning}\n") }
@@ -88,15 +93,17 @@ fn tally(regions: [Region], is_resolved: Bool) -> Text {
 }
 
 // Describes the smallest box around the points.
-fn bounds(study: Study, points: [Point]) -> Text {
-  if points.is_empty() { return "none" }
-  speed = extremes(study.speed, points.map(point => point.speed))
-  grip = extremes(study.grip, points.map(point => point.grip))
-  reaction = extremes(study.reaction, points.map(point => point.reaction))
+fn describe_points(study: Study, points: [Point]) -> Text {
+  describe_box(Bounds.around(points.map(point => study.place_at(point))) else return "none")
+}
+
+fn describe_box(box: Bounds) -> Text {
+  speed = extremes(box.low.speed, box.high.speed)
+  grip = extremes(box.low.grip, box.high.grip)
+  reaction = extremes(box.low.reaction, box.high.reaction)
   "within speed {speed}, grip {grip}, reaction {reaction}"
 }
 
-fn extremes(range: Range, positions: [Size]) -> Text {
-  (some(low), some(high)) = (positions.min(), positions.max()) else panic("there are points")
-  if low == high { range.value_at(low) } else { "{range.value_at(low)} to {range.value_at(high)}" }
+fn extremes(low: Amount, high: Amount) -> Text {
+  if low == high { amount_text(low) } else { "{amount_text(low)} to {amount_text(high)}" }
 }

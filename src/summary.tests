@@ -1,8 +1,10 @@
 import ./evidence { Side }
 import ./grid { Cell }
-import ./helpers { answer, box_study, grid_to, line_study, point }
+import ./helpers { answer, answer_at, box_study, earlier_with, grid_to, line_study, point }
+import ./journal { Answer }
 import ./plan { Plan }
 import ./samples { Outcome }
+import ./study { Place }
 
 // Describes a sweep that has these outcomes at the speeds 40, 60 and 80.
 fn after(outcomes: [Outcome], ending: Ending = :finished) -> Text {
@@ -152,4 +154,50 @@ test "the caution leaves out an axis whose value is fixed" {
   fixed = Study { ..given, grip: Range { ..given.grip, to: given.grip.from } }
   expect caution(fixed, [region_to(point(2, 0, 2), :ruled_out)]) is some(line)
     and line.contains(" as wide as speed 20, reaction 1. ")
+}
+
+fn fit_at(speed: Amount, grip: Amount, reaction: Amount) -> Answer {
+  Answer { ..answer_at(0, `{"skid": 12, "rest": 45}`), place: Place { speed, grip, reaction } }
+}
+
+// Has the lines that follow the count of reused answers. The one region has the speeds from 50 to
+// 60, the grips from 0.7 to 0.8 and the reaction times from 1 to 1.5.
+fn warnings(answers: [Answer], verdict: Verdict = :ruled_out, has_changed: Bool = false) -> Text {
+  given = study.read(box_study)
+  listed = [region_at(point(1, 2, 0), verdict)]
+  text = describe(given, :finished, [], listed, has_changed, earlier_with(given, answers))
+  text.cut_text("Reused from earlier sweeps: 0 of 0 runs\n").1 else panic("there's no count")
+}
+
+test "the warning's box takes in a region's border, and nothing beyond it" {
+  outside = [
+    fit_at(49.999999, 0.75, 1.2),
+    fit_at(60.000001, 0.75, 1.2),
+    fit_at(55, 0.699999, 1.2),
+    fit_at(55, 0.800001, 1.2),
+    fit_at(55, 0.75, 0.999999),
+    fit_at(55, 0.75, 1.500001),
+  ]
+  expect warnings(outside) == ""
+  expect warnings(outside + [fit_at(50, 0.8, 1.25), fit_at(57.5, 0.7, 1.5)])
+    == "Warning: earlier answers fit in ruled-out regions, within speed 50 to 57.5, grip 0.7 to 0.8,"
+      + " reaction 1.25 to 1.5.\n"
+}
+
+test "only a region that's ruled out gets the warning" {
+  verdict = each(Verdict.all)
+  expect warnings([fit_at(55, 0.75, 1.2)], verdict).is_empty() == (verdict is not :ruled_out)
+}
+
+test "an answer that's disputed gets the warning, and one that's ignored or misses doesn't" {
+  fit = fit_at(55, 0.75, 1.2)
+  miss = Answer { ..fit, output: `{"skid": 12, "rest": 99}` }
+  expect warnings(each([miss, fit], [fit, miss])) == warnings([fit]) and warnings([fit]) != ""
+  expect warnings([miss, Answer { ..fit, output: `{"skid": 12}` }]) == ""
+  expect warnings([Answer { ..fit, errors: " ".repeat((1 << 20) + 1) }]) == ""
+}
+
+test "the warning about the simulator's file stays last" {
+  fit = fit_at(55, 0.75, 1.2)
+  expect warnings([fit], has_changed: true) == "{warnings([fit])}{simulator_warning}\n"
 }
