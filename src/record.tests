@@ -3,7 +3,7 @@
 import csv
 import exec { Script }
 import json
-import server/scenarios { read_file, run_command }
+import server/scenarios { read_file, run_command, write_file }
 import ./helpers { box_study }
 import ./main
 
@@ -46,7 +46,7 @@ data Launch { start: Start, attempt: Int, result: Text, why: Text }
 
 fn Launch.has_answer(self) -> Bool { @result == "matches" or @result == "contradicts" }
 
-fn Trouble.install(self) {
+fn Trouble.install(self, program: Str = "sim") {
   for at, start in starts {
     complaint = exec.ScriptStep.stderr("at {start.arguments().join(" ")}")
     answer = Script {
@@ -54,9 +54,9 @@ fn Trouble.install(self) {
       code: if @crashes.has(at) { 3 } else { 0 },
     }
 
-    Exec.register("sim", answer, start.arguments())
+    Exec.register(program, answer, start.arguments())
     for _ in 0..@hangs.count(listed => listed == at) {
-      Exec.register_once("sim", Script { steps: [complaint, :sleep(24h)] }, start.arguments())
+      Exec.register_once(program, Script { steps: [complaint, :sleep(24h)] }, start.arguments())
     }
   }
 }
@@ -195,4 +195,81 @@ test "the record has every launch, through hangs that end, hangs that don't and 
 
 test "the record has every launch, whatever goes wrong with them" (trouble: Trouble) {
   check_sweep(trouble)
+}
+
+// The coarse grid has 12 points.
+type Budget = Size where 12 <= it <= 99
+
+// Runs a copy of the simulator that has this trouble, into a folder of this name.
+fn sweep_as(name: Str, source: Str, budget: Budget, trouble: Trouble, options: Str = "") -> Text {
+  write_file("{name}.sim", "the simulator")
+  write_file("{name}.json", source.replace(`"budget": 99`, "\"budget\": {budget}"))
+  trouble.install("./{name}.sim")
+  result = run_command("{name}.json --simulator ./{name}.sim --out {name}{options}")
+  expect result.exit_code == 0
+  result.stdout
+}
+
+// Has the lines of a folder's journal that are of this start, each as these fields.
+fn lines_of(folder: Str, start: Start, fields: [Str]) -> List<List<Text>> {
+  journal = read_file("{folder}/journal.jsonl") else panic("{folder} has no journal")
+  journal.lines().filter_map(line => {
+    entry = json.parse(line)
+    place = ["speed", "grip", "reaction"].map(axis => copy entry.at(axis).text())
+    if place != start.arguments() { return none }
+    some(fields.map(field => copy entry.at(field).as_text() else ""))
+  })
+}
+
+// Has when the start's run ended and what it printed, if the folder has its answer.
+fn answer_from(folder: Str, start: Start) -> List<Text>? {
+  line = try lines_of(folder, start, ["event", "time", "stdout", "stderr"]).last()
+  if line[0] == "matches" or line[0] == "contradicts" { copy line[1..] } else { none }
+}
+
+// The first sweep has other evidence. The plain one answers at once wherever the first one did.
+fn check_reuse(before: Trouble, today: Trouble, budgets: [Budget; 2], jobs: Int) {
+  scenarios.run(main.main, autostart: false, () => {
+    _ = sweep_as("first", box_study.replace(`"measured": 12`, `"measured": 9`), budgets[0], before)
+    printed = sweep_as("next", box_study, budgets[1], today, " --reuse first --jobs {jobs}")
+    answers = starts.map(start => answer_from("first", start))
+    eased = Trouble {
+      hangs: Mishaps.of(today.hangs.filter(at => answers[at] is none)) else panic("it's shorter"),
+      crashes: Mishaps.of(today.crashes.filter(at => answers[at] is none))
+        else panic("it's shorter"),
+    }
+
+    plain = sweep_as("out", box_study, budgets[1], eased)
+    for name in ["runs.csv", "matches.csv", "resolved.csv", "unresolved.csv"] {
+      expect read_file("next/{name}") == text_of(name)
+    }
+
+    var reused = 0
+    runs = rows_of("runs.csv")
+    for at, start in starts {
+      needed = runs.count(row => row[1..4] == start.arguments())
+      launched =
+        Exec.calls.count(call => call[0] == "./next.sim" and call[1..] == start.arguments())
+      if needed > 0 and answers[at] is some(answer) {
+        reused += 1
+        expect launched == 0
+        expect lines_of("next", start, ["event", "ran", "stdout", "stderr"])
+          == [["reused"] + answer]
+      } else {
+        expect launched == needed and lines_of("next", start, []).size == 2 * needed
+      }
+    }
+
+    expect printed.starts_with("{plain}Reused from earlier sweeps: {reused} of {runs.size} runs\n")
+  })
+}
+
+test "an earlier hang or crash uses up no attempt, and an earlier answer avoids today's" {
+  before = Trouble { hangs: [0, 24, 24, 59, 59, 59], crashes: [24, 9] }
+  today = Trouble { hangs: [0, 0, 0, 59, 59, 24], crashes: [2, 9] }
+  check_reuse(before, today, [30, 99], each(1, 8))
+}
+
+test "reuse saves only time" (before: Trouble, today: Trouble, budgets: [Budget; 2], jobs: u8) {
+  check_reuse(before, today, budgets, Int(jobs) % 8 + 1)
 }

@@ -154,3 +154,80 @@ test "a sweep that was killed is continued" {
     expect launches_since() == 9 and read_file("out/runs.csv") == read_file("one/runs.csv")
   })
 }
+
+fn expect_usual_reports(folder: Str) {
+  for name in ["runs.csv", "matches.csv", "resolved.csv", "unresolved.csv"] {
+    expect read_file("{folder}/{name}") == read_file("one/{name}")
+  }
+}
+
+test "whatever failed in an earlier sweep, it's refused or else continued to the usual reports" {
+  after_two_sweeps(() => {
+    _ = simulate(() => run_command(command("shaky")))
+
+    // These come first, since a power cut after the next sweep may undo what wasn't synced.
+    has_journal = read_file("shaky/journal.jsonl") is not none
+    has_checksum = read_file("shaky/simulator.json") == read_file("one/simulator.json")
+    has_warning = (read_file("shaky/summary.txt") else "").contains("Warning")
+    result = run_command("{command("out")} --reuse shaky")
+    if has_journal and has_checksum and not has_warning {
+      expect result.exit_code == 0
+      expect_usual_reports("out")
+    } else {
+      expect result.exit_code == 2 and read_file("out/study.json") is none
+    }
+  })
+}
+
+test "whatever fails while answers are reused, none is launched, and their folder is left alone" {
+  after_two_sweeps(() => {
+    before = files_in("one")
+    result = simulate(() => run_command("{command("out")} --reuse one"))
+    expect launches_since() == 0 and files_in("one") == before
+    if result.exit_code == 0 {
+      expect_usual_reports("out")
+      expect (read_file("out/journal.jsonl") else "").count(`"event":"reused"`) == 7
+    }
+  })
+}
+
+fn files_in(folder: Str) -> Map<Text, List<u8>> {
+  var files = whole_disk().0
+  files.retain((name, _) => name.starts_with("{folder}/"))
+  files
+}
+
+test "two sweeps can reuse one that's still running" {
+  after_two_sweeps(() => {
+    running = start_command(command("live"))
+    _ = tasks.sleep(1500ms)
+    results = simulate(only: [], () => {
+      tasks.map_index(2, at => run_command("{command("out{at}")} --reuse live"))
+    })
+
+    expect running.wait_for_exit(1m) == 0 and results.all(result => result.exit_code == 0)
+    for folder in ["live", "out0", "out1"] { expect_usual_reports(folder) }
+  })
+}
+
+test "the earlier folder named first gives the time of the run, through later reuse too" {
+  after_two_sweeps(() => {
+    (first, second): (Str, Str) = each(("one", "two"), ("two", "one"))
+    expect run_command("{command("out")} --reuse {first} --reuse {second}").exit_code == 0
+    expect run_command("{command("again")} --reuse out").exit_code == 0
+    expect times_in("out", "ran") == times_in(first, "time")
+    expect times_in("out", "ran") != times_in(second, "time")
+    expect times_in("again", "ran") == times_in(first, "time")
+  })
+}
+
+// Has this field of each speed's last line.
+fn times_in(folder: Str, field: Str) -> Map<Text, Text> {
+  var times = Map<Text, Text>()
+  for line in (read_file("{folder}/journal.jsonl") else "").lines() {
+    entry = json.parse(line)
+    times[entry.at("speed").text()] = entry.at(field).text()
+  }
+
+  times
+}
