@@ -14,9 +14,9 @@ STUDY = json.loads((EXAMPLE / "study.json").read_text(), parse_float=Decimal)
 AXES = ["speed", "grip", "reaction"]
 
 
-def sweep(out, jobs):
+def sweep(out, jobs, *options, study=EXAMPLE / "study.json"):
     simulator = ["--simulator", EXAMPLE / "simulator"]
-    command = [os.environ["PROGRAM"], EXAMPLE / "study.json", *simulator, "--out", out, "-j", jobs]
+    command = [os.environ["PROGRAM"], study, *simulator, "--out", out, "-j", jobs, *options]
     subprocess.run(command, check=True, stdout=subprocess.DEVNULL)
 
 
@@ -76,3 +76,23 @@ for region in rows("resolved") + rows("unresolved"):
     assert region["verdict"] != "ruled_out" or not inside & fitting, region
     assert region["verdict"] != "matches" or inside <= fitting, region
 assert covered == everywhere
+
+
+def contents(folder):
+    return {path.name: path.read_bytes() for path in Path(folder).iterdir()}
+
+
+# With half the coarse steps, every earlier run is reused, and the reports are a fresh sweep's.
+halved = json.loads((EXAMPLE / "study.json").read_text())
+for axis in AXES:
+    halved[axis]["coarse_step"] /= 2
+Path("halved.json").write_text(json.dumps(halved))
+before = contents("many")
+sweep("fresh", "4", study="halved.json")
+sweep("continued", "16", "--reuse", "many", study="halved.json")
+fresh, continued = contents("fresh"), contents("continued")
+for name in ["runs.csv", "matches.csv", "resolved.csv", "unresolved.csv"]:
+    assert continued[name] == fresh[name], f"{name} differs with --reuse"
+assert continued["summary.txt"] == fresh["summary.txt"] + b"Reused from earlier sweeps: 1829 of 2003 runs\n"
+assert continued["journal.jsonl"].count(b'"event":"start"') == 2003 - 1829
+assert contents("many") == before

@@ -26,3 +26,13 @@ grep -q '^The budget ran out' summary
 tail -n +2 out/runs.csv | cut -d, -f2-4 | tr , ' ' | sort > listed
 sort -u launches | cmp - listed
 [ "$(wc -l < out/journal.jsonl)" = 20000 ]
+
+# All 10,000 answers are reused, from the second of two folders too, and nothing is launched.
+mkdir half
+cp out/simulator.json half
+head -c "$(($(wc -c < out/journal.jsonl) / 2))" out/journal.jsonl > half/journal.jsonl
+"$PROGRAM" study.json --simulator ./simulator --out again --reuse half --reuse out > summary
+[ "$(tail -n 1 summary)" = 'Reused from earlier sweeps: 10000 of 10000 runs' ]
+[ "$(wc -l < launches)" = 10000 ]
+[ "$(wc -l < again/journal.jsonl)" = 10000 ]
+for name in runs matches resolved unresolved; do cmp "out/$name.csv" "again/$name.csv"; done
