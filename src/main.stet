@@ -100,6 +100,10 @@ fn prepare(options: Options) -> (Sweep, Fingerprint, io.Folder) {
 
 // Returns none without --reuse.
 fn read_earlier(options: Options, given: Study, today: Fingerprint) -> Earlier? {
+  claim if succeeds and not options.reuse.is_empty() {
+    reuse.read(today: today) returned _ and result is not none
+  }
+
   if options.reuse.is_empty() { return none }
   found = reuse.read(options.reuse, given, today) catch e { fail Refused { why: e.why } }
 

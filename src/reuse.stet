@@ -12,7 +12,9 @@ pub data Unusable { why: Text }
 
 pub fn read(folders: [cli.File], study: Study, today: Fingerprint) -> Earlier {
   claim never uses files except [files.read]
-  claim if succeeds { add_folder never failed }
+  claim if succeeds {
+    add_folder.calls.size == folders.size and add_folder never failed
+  }
 
   var found = Earlier.new()
   for folder in folders {
@@ -30,6 +32,7 @@ pub fn read(folders: [cli.File], study: Study, today: Fingerprint) -> Earlier {
 }
 
 fn add_folder(edit found: Earlier, path: Path, study: Study, today: Fingerprint) {
+  claim if succeeds { check_simulator(today: today) returned _ }
   claim before Earlier.add(_, _, _) { check_simulator(today: today) returned _ }
   claim before Earlier.add(_, _, answer) { last journal.answer_in returned line and line == answer }
 
