@@ -40,7 +40,18 @@ sweep --out first --jobs 1 > /dev/null
 ln -s first link
 for folder in first/ "$PWD/first" link; do expect_reuse "$folder" 3; done
 expect_refusal first link/out
+mkdir beside
+expect_refusal first beside/../first/out
+
+# A path that climbs out of a missing folder is denied, as it is without --reuse.
+code=0
+sweep --out missing/../first/out --reuse first 2> message || code=$?
+[ "$code" = 2 ] && [ ! -e missing ] && [ ! -e first/out ] && grep -q 'is denied' message || exit 1
 expect_refusal study.json out
+
+# The earlier folder's own copy of the study will do, and --out may be deep in new folders.
+(cd first; "$PROGRAM" study.json --simulator ../simulator --out ../new/deep --reuse . > /dev/null)
+cmp first/runs.csv new/deep/runs.csv
 
 # Zeros take the place of the first line break, and bytes that aren't UTF-8 spoil the last line.
 cp -R first damaged
