@@ -22,7 +22,7 @@
 11. A reused answer is what a simulator with the same checksum printed, in a clean run, at that very
     point. An earlier failure never rules a scenario out.
 12. Earlier results are never changed.
-13. An earlier answer that fits the evidence is never ruled out without a warning.
+13. An earlier answer that fits the evidence, and isn't ignored, is never ruled out without a warning.
 
 ## Other rules
 - A cell is judged by all the samples on its border as well as its corners, so a neighbor's sample can

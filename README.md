@@ -23,6 +23,36 @@ It exits with 0 if it finished or spent its budget, even if some simulations fai
 to stop early, couldn't write its reports or found that the simulator's file had changed, and with 2 if
 it refused its input. After Ctrl-C it reports the runs made so far, and then ends by that signal.
 
+## Continuing a sweep
+After a power cut, or to try a larger budget, other tolerances or smaller steps, name the earlier
+results with `--reuse`, and give a new `--out`:
+
+    out/sweep example/study.json --simulator example/simulator --out tmp/more --reuse tmp/results
+
+If you first halve the example's coarse steps, that launches only 174 simulators. Its summary says:
+
+    Reused from earlier sweeps: 1829 of 2003 runs
+
+The study may differ in any way, and `--reuse` may be repeated. The same points are chosen as without
+it. An earlier answer at exactly that speed, grip and reaction time is judged afresh against the new
+evidence, and counts as the point's first attempt and one run of the budget. A point is still run if
+its earlier runs failed, hung or never ended, or if their answers differ. An answer is ignored if it
+lacks a measurement, or printed more than the new `max_output_bytes`.
+
+Earlier answers that aren't reused change no region. But if some fit the new evidence in a region
+that's ruled out, or on its border, the summary gives the box around them. Sweep that with smaller steps.
+
+    Warning: earlier answers fit in ruled-out regions, within speed 50 to 52.5, grip 0.7, reaction 1.
+
+The sweep is refused if an earlier journal.jsonl or simulator.json can't be read, if that checksum and
+today's differ or either is null, or if that summary warns that the simulator's file changed. So give
+`--simulator` a name with a slash, such as `./sim`. Earlier folders are only read, and `--out` can't be
+inside one. What their answers printed is held in memory, so a journal of 1 GB needs about that much.
+
+**Reuse trusts the earlier journal, and can't notice a change in the simulator's data or libraries.**
+Nor can it notice that the simulator's file changed during a sweep that was killed, if it has since been
+put back. If in doubt, sweep without `--reuse`.
+
 ## The study
 [example/study.json](example/study.json) is a complete one. Its numbers are in the simulator's units,
 with up to six decimal places.
@@ -31,7 +61,7 @@ with up to six decimal places.
 |-|-|
 | `speed`, `grip`, `reaction` | Each has `from`, `to`, `coarse_step` and `fine_step`. The range and the coarse step are whole numbers of fine steps. To fix a value, make `from` equal `to`. |
 | `evidence` | A list of `name`, `measured` and `tolerance`. A run matches if every value is within its tolerance, limits included. Give a resting position as one measurement for each coordinate. |
-| `budget` | The most simulator runs to make, retries included. It has to cover the coarse grid. |
+| `budget` | The most simulator runs to make, retries and reused answers included. It has to cover the coarse grid. |
 | `timeout_seconds` | A run that takes longer has hung, and is killed with all that it started. |
 | `attempts` | How many times in all to try a point that hangs. The default is 3. |
 | `max_output_bytes` | A run that prints more than this to either stream has failed. The default is 1 MiB. |
@@ -50,12 +80,13 @@ failed run. Copies run at once in the same working folder, so they mustn't share
 | unresolved.csv | Regions that are a `boundary` (their samples disagree, down to the fine steps), have a `failed_run` (down to the fine steps, or with no answer at all), or are `unfinished` (they need more runs). |
 | resolved.csv | Regions that are `matches` (every sample fits) or `ruled_out` (every sample misses the same measurement on the same side). |
 | runs.csv | Every run, with its simulated values and why it contradicts or failed. |
-| journal.jsonl | The start and end of each run as it happened, with what it printed. It survives a kill. |
+| journal.jsonl | The start and end of each run as it happened, with what it printed. A reused answer has one line, `reused`, whose `ran` is when the original run ended. It survives a kill. |
 | simulator.json | The `program` as it was given, and its file's `sha256`. That's null if the name has no slash or the file can't be read. |
 | study.json, summary.txt | A copy of the input, and what was printed. Without summary.txt, the sweep was cut off before it saved its reports. |
 
 The other side can repeat the sweep with any `--jobs`. If the simulator gives the same answers, the
-CSV files and the summary are the same, byte for byte.
+CSV files and the summary are the same, byte for byte, apart from the summary's lines about reuse. They
+don't need the folders that were reused.
 
 **The checksum covers that one file, at two moments:** before the first run, and when the sweep ends.
 If the second differs or can't be taken, the summary ends with a warning. It doesn't cover an
@@ -98,18 +129,19 @@ The proofs don't show that a sweep ends, or that it never panics.
   a run, and then it takes them all.
 
 **Runs,** in a sweep that gets as far as its reports
-- It has launched no more simulators than its budget, and its count of runs is the number launched. A
+- Its count of runs is the simulators launched plus the answers reused, and is within its budget. A
   launch counts even if the simulator couldn't start, or was stopped before it did.
 - No point is handed out twice, and a point is retried only after a hang. Each point's result is what
-  its own last run gave, and is never replaced or dropped.
+  its own last run gave, or the answer reused there, and is never replaced or dropped.
 - Unless it's stopped early, it ends only when its budget is spent or no region is unfinished.
 - It says that it was interrupted only if it was told to stop, and that a simulator couldn't start only
   if one couldn't.
 - One point's hang or crash never cancels another's run. Only a signal, a simulator that couldn't start
   or a journal that can't be written does.
 - Two sweeps of a study that get the same answer to each attempt at each point make the same runs, and
-  list them in the same order, whatever `--jobs` is and whatever order the runs finish in. This leaves
-  out a sweep that's stopped by a signal, or by a simulator that can't start.
+  list them in the same order, whatever `--jobs` is and whatever order the runs finish in. A reused
+  answer counts as a first attempt, so reuse changes none of that. This leaves out a sweep that's
+  stopped by a signal, or by a simulator that can't start.
 
 **The journal**
 - No simulator is launched until its start has been written and synced.
@@ -117,6 +149,22 @@ The proofs don't show that a sweep ends, or that it never panics.
   saves no reports. A kill can still come between the two lines.
 - Both lines have the run's speed, grip, reaction time and attempt, and the closing one has what was
   read of its output. The word and the reason for how it ended are only tested.
+- An answer is reused only with a synced `reused` line, which has its point, what it printed and when
+  it ran. If that can't be written, the sweep saves no reports.
+
+**Reuse**
+- No answer is taken from a folder until its checksum has been found equal to today's and not null, and
+  its summary to have no warning of a change. That those come from the right files is only tested.
+- A journal line is an answer just when it reads as a `matches`, `contradicts` or `reused` line, with a
+  point, both streams and the time of the run. That every line is looked at is only tested.
+- An answer is ignored just when it lacks a number for a measurement, or a stream is over the limit.
+  The others are judged as a new run's output is.
+- A point reuses the first of those at its very place, just when they all give the same numbers as
+  written. Nothing is then launched for it. That folders are read in the order given is only tested.
+- The places found for the warning are just those where such an answer fits, in a ruled-out region or
+  on its border. A region's bounds in the study's units, and the line with its box, are only tested.
+- Reading earlier folders changes no file, and the new folder isn't created until they've all been
+  accepted. That it's outside them is only tested.
 
 **The simulator's checksum**
 - No simulator is launched until simulator.json has been saved, and no report is saved until the check
@@ -132,5 +180,7 @@ The proofs don't show that a sweep ends, or that it never panics.
 - Where a cell is cut, that the largest cells come first, and that a larger budget only adds points.
   The example is compared with a calculation at every point of its fine grid.
 - That the search around failed runs only adds runs after those that would be made without it.
+- That the CSV files with `--reuse` are a plain sweep's, and the summary's count of reused answers. The
+  two are compared under generated hangs, crashes and budgets, and after disk faults and power cuts.
 - Killing simulators that hang, signals, a results folder that's renamed during the sweep, and
   failures of the disk, including that the journal's lines can be read after one.
