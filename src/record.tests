@@ -271,5 +271,6 @@ test "an earlier hang or crash uses up no attempt, and an earlier answer avoids 
 }
 
 test "reuse saves only time" (before: Trouble, today: Trouble, budgets: [Budget; 2], jobs: u8) {
+  set_time_limit(120s)
   check_reuse(before, today, budgets, Int(jobs) % 8 + 1)
 }

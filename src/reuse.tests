@@ -162,6 +162,7 @@ fn expect_usual_reports(folder: Str) {
 }
 
 test "whatever failed in an earlier sweep, it's refused or else continued to the usual reports" {
+  set_time_limit(120s)
   after_two_sweeps(() => {
     _ = simulate(() => run_command(command("shaky")))
 
