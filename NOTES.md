@@ -1,10 +1,9 @@
 # Notes
 
 ## Open questions about the spec
-- **May `--out` be inside a folder that `--reuse` names?** The ticket's refusals don't list that, but
-  earlier results are never to be changed, and it would add to them. So it's refused.
-- **What if an earlier summary is there, but can't be read?** It may hold the warning that the
-  simulator's file changed, so the folder is refused. Only a missing summary counts as a killed sweep.
+- **May `enough_matches` leave `--jobs` unused?** Any run may match, and a run that's begun has to be on
+  the record. So to make no run after the last match, and the same runs whatever `--jobs` is (rules 6, 7
+  and 14), no more points run at once than there are matches still to find. With 1, that's one at a time.
 
 ## Rules that must always hold
 1. A failed simulation never rules a scenario out, and nor does one that was never run.
@@ -23,6 +22,11 @@
     point. An earlier failure never rules a scenario out.
 12. Earlier results are never changed.
 13. An earlier answer that fits the evidence, and isn't ignored, is never ruled out without a warning.
+14. No run is made once `enough_matches` samples match. Until then, the runs are those of a sweep without
+    the field, in the same order.
+15. Stopping early never rules out a region that still needs a run.
+16. A sweep that never has that many matches, or whose study lacks the field, gives the same reports as
+    if there were no such field.
 
 ## Other rules
 - A cell is judged by all the samples on its border as well as its corners, so a neighbor's sample can
@@ -65,6 +69,11 @@
   line that was cut short stays in the journal, and the next one begins on a line of its own.
 - The journal keeps up to `max_output_bytes` of each stream, with U+FFFD for bytes that aren't UTF-8.
 - A range can't be negative, and a study with an unknown field is refused.
+- `enough_matches` is written as `budget` is, so `5.0`, `"5"` and `null` are refused, as is a number too
+  large for 64 bits. It may be more than the budget.
+- A batch has no more points than there are matches still to find, even if some have answers to reuse.
+- The summary says that the sweep stopped at enough matches only if a region is `unfinished`, and then
+  even if the budget is spent too. A sweep that's interrupted during its last run still says that instead.
 - If the results folder is renamed during a sweep, the reports follow it.
 - An earlier run that failed, hung, was stopped or never ended uses up no attempt in a later sweep.
 - An earlier answer is ignored, even by the warning, if it lacks a number for a measurement, or either
@@ -75,4 +84,5 @@
   is a `reused` one with no `ran`. One that lacks only its line break is read.
 - The summary's count of reused answers comes after the caution's place, then any warning about earlier
   answers, and last any warning about the simulator's file.
+- Only a missing summary counts as a killed sweep. A folder whose summary can't be read is refused.
 - Earlier folders are read once, before the first run. A link in place of one of their files is refused.
