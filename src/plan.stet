@@ -2,6 +2,7 @@
 //
 // Points are run in batches, and a batch is chosen only when the one before it is complete. Every
 // point in a batch has its retries set aside, so the points never race for the last of the budget.
+// Nor has a batch more points than there are matches still to find, so no run follows the last one.
 // The sweep therefore makes exactly the runs that it would make one at a time (see order.stet).
 part order
 
@@ -10,6 +11,7 @@ import ./regions { Region, survey }
 import ./samples { Outcome, Sample }
 
 pub type Attempts = Size where it >= 1
+pub type EnoughMatches = Int where it >= 1
 
 // Points that may run side by side, each of them up to `attempts` times.
 pub data Batch { points: List<Point>, attempts: Attempts }
@@ -18,7 +20,9 @@ pub type Plan {
   grid: Grid,
   pub readonly budget: Size,
   attempts: Attempts,
+  enough_matches: EnoughMatches?,
   pub readonly spent: Size = 0,
+  matched: Size = 0,
   // In the order in which they were chosen.
   pub readonly sampled: Map<Point, Sample> = Map(),
   // The points that the latest survey asked for, and that haven't been run yet.
@@ -29,22 +33,28 @@ pub type Plan {
   claim every point in @waiting { not @sampled.has(point) }
   claim has_no_repeats(@waiting)
   claim @spent == @sampled.values().sum(sample => sample.retries + 1)
+  claim @matched == @sampled.values().count(sample => sample.matches())
   // A point's result is never replaced or dropped.
   claim every method {
     every point, sample in old @sampled { @sampled.get(point) == sample }
   }
 
-pub fn Plan.new(grid: Grid, budget: Size, attempts: Attempts) -> Plan {
+pub fn Plan.new(
+  grid: Grid,
+  budget: Size,
+  attempts: Attempts,
+  enough_matches: EnoughMatches? = none,
+) -> Plan {
   claim result.is_on_course()
 
-  Plan { grid, budget, attempts }
+  Plan { grid, budget, attempts, enough_matches }
 }
 
 pub fn Plan.samples(self) -> List<Sample> { @sampled.values() }
 
 pub fn Plan.regions(self) -> List<Region> { survey(@grid, @samples()) }
 
-// Returns none when the budget is spent, or there's nothing left to refine.
+// Returns none when the budget is spent, enough samples match, or there's nothing left to refine.
 pub fn Plan.next_batch(edit self) -> Batch? {
   // Even if every run in the batch hangs, the budget covers it.
   claim if result is some(batch) { @spent + batch.points.size * batch.attempts <= @budget }
@@ -70,12 +80,14 @@ pub fn Plan.next_batch(edit self) -> Batch? {
   }
 
   runs_left = @budget - @spent
-  if runs_left == 0 { return none }
+  if runs_left == 0 or @enough_matches == @matched { return none }
   if @waiting.is_empty() { @waiting = next_round(@grid, @samples()) }
   if @waiting.is_empty() { return none }
 
   attempts = min(@attempts, runs_left)
-  Batch { points: copy @waiting.first_items(runs_left / attempts), attempts }
+  var room = runs_left / attempts
+  if @enough_matches is some(enough) { room = min(room, enough - @matched) }
+  Batch { points: copy @waiting.first_items(room), attempts }
 }
 
 // Takes the samples of the latest batch, in the batch's order.
@@ -100,6 +112,7 @@ pub fn Plan.record(edit self, samples: [Sample]) {
 
     @sampled[sample.point] = sample
     @spent += sample.run_count()
+    if sample.matches() { @matched += 1 }
   }
 
   @waiting.retain(point => not @sampled.has(point))

@@ -8,6 +8,7 @@ type Small = Size where it <= 6
 type Spacing = Size where 1 <= it <= 6
 type Budget = Size where it <= 300
 type FewAttempts = Size where 1 <= it <= 3
+type FewMatches = Size where 1 <= it <= 12
 
 // A made-up simulator. Its one reading grows along every axis, and fits from `fits_from` to
 // `fits_from + leeway`. Some points crash, and some hang once for each time that they're listed.
@@ -38,8 +39,14 @@ fn World.sample(self, place: Point, attempts: Attempts) -> Sample {
   Sample { point: place, retries: hang_count, outcome }
 }
 
-fn sweep(world: World, grid: Grid, budget: Size, attempts: Attempts) -> Plan {
-  var plan = Plan.new(grid, budget, attempts)
+fn sweep(
+  world: World,
+  grid: Grid,
+  budget: Size,
+  attempts: Attempts,
+  enough_matches: EnoughMatches? = none,
+) -> Plan {
+  var plan = Plan.new(grid, budget, attempts, enough_matches)
   while plan.next_batch() is some(batch) {
     plan.record(batch.points.map(place => world.sample(place, batch.attempts)))
   }
@@ -69,13 +76,15 @@ fn needs(
   parts.flat_map(part => needs(part, grid, inside, around_failures))
 }
 
-// A slow model with no batches. It runs one point at a time, until it has no runs left.
+// A slow model with no batches. It runs one point at a time, until it has no runs left or has
+// enough matches.
 fn one_at_a_time(
   world: World,
   grid: Grid,
   budget: Size,
   attempts: Attempts,
   around_failures: Bool = true,
+  enough_matches: Int? = none,
 ) -> List<Sample> {
   var made = List<Sample>(), runs_left: Int = budget
   loop {
@@ -92,6 +101,7 @@ fn one_at_a_time(
       sample = world.sample(place, min(attempts, runs_left))
       runs_left -= sample.retries + 1
       made.push(sample)
+      if enough_matches == made.count(kept => kept.outcome == answer([:within])) { return made }
     }
 
     if made.size == known { return made }
@@ -197,7 +207,11 @@ test "whatever fails, no scenario that fits is ruled out or left out" (
   step: Spacing,
   budget: Budget,
 ) {
-  regions = sweep(world, grid_to(point(last.0, last.1, last.2), step), budget, 2).regions()
+  grid = grid_to(point(last.0, last.1, last.2), step)
+  check_regions(world, last, sweep(world, grid, budget, 2).regions())
+}
+
+fn check_regions(world: World, last: (Small, Small, Small), regions: [Region]) {
   for speed in 0..=last.0 {
     for grip in 0..=last.1 {
       for reaction in 0..=last.2 {
@@ -214,4 +228,34 @@ test "a larger budget only adds points" (world: World, step: Spacing, budget: Bu
   grid = grid_to(point(6, 6, 6), step)
   fewer = sweep(world, grid, budget, 2).sampled.keys()
   expect sweep(world, grid, budget + 20, 2).sampled.keys().first_items(fewer.size) == fewer
+}
+
+test "enough matches end the sweep, even in the middle of the coarse grid" {
+  world = World { fits_from: 3, leeway: 6 }
+  grid = grid_to(point(24), 8)
+  expect speeds(sweep(world, grid, 100, 3)) == [0, 8, 16, 24, 4, 12, 2, 10, 3, 9]
+  expect speeds(sweep(world, grid, 100, 3, 2)) == [0, 8, 16, 24, 4]
+
+  plan = sweep(world, grid, 100, 3, 1)
+  expect speeds(plan) == [0, 8]
+  expect plan.regions().map(region => region.verdict) == [:unfinished, :unfinished, :unfinished]
+}
+
+test "batches stop at the same match as a sweep that makes one run at a time" (
+  world: World,
+  last: (Small, Small, Small),
+  step: Spacing,
+  budget: Budget,
+  attempts: FewAttempts,
+  enough: FewMatches,
+) {
+  grid = grid_to(point(last.0, last.1, last.2), step)
+  plan = sweep(world, grid, budget, attempts, enough)
+  expect plan.samples() == one_at_a_time(world, grid, budget, attempts, enough_matches: enough)
+  check_regions(world, last, plan.regions())
+
+  // Every cell that the model would go on with is unfinished, and no other is.
+  unfinished = plan.regions().filter(region => region.verdict is :unfinished)
+  expect unfinished.map(region => region.cell)
+    == needs(grid.whole, grid, plan.samples(), true).map(need => need.0)
 }
