@@ -3,7 +3,7 @@ import json { Json }
 import time
 import ./evidence { Amount, Measurement }
 import ./grid { Cell, Grid, Point, Span, Step, Steps }
-import ./plan { Attempts }
+import ./plan { Attempts, EnoughMatches }
 
 pub data Range is Json { from: Amount, to: Amount, coarse_step: Amount, fine_step: Amount }
   where 0 <= from <= to, "needs 0 <= from <= to",
@@ -16,7 +16,7 @@ pub data Range is Json { from: Amount, to: Amount, coarse_step: Amount, fine_ste
 type Evidence = List<Measurement> where not it.is_empty(), "needs at least one measurement"
 type Timeout = time.Seconds where it > 0s, "has to be more than 0"
 
-pub data Study is Json {
+pub data Study {
   speed: Range,
   grip: Range,
   reaction: Range,
@@ -25,7 +25,10 @@ pub data Study is Json {
   timeout_seconds: Timeout,
   attempts: Attempts = 3,
   max_output_bytes: Size = 1 << 20,
+  enough_matches: EnoughMatches? = none,
 }
+
+Study is Json { null_is_none = false }
 
 // The starting conditions at a point, as the simulator and the reports are given them.
 pub data Scenario { speed: Text, grip: Text, reaction: Text }

@@ -57,6 +57,35 @@ test "a misspelled or impossible setting is refused" {
   expect refusal(`"timeout_seconds": 30`, `"timeout_seconds": 0`).contains("more than 0")
 }
 
+test "enough_matches may be left out, or be any whole number from 1 up" {
+  expect read(line_study).enough_matches is none
+  enough = each(1, 21, Int.max_value())
+  source = line_study.replace(`"budget"`, "\"enough_matches\": {enough}, \"budget\"")
+  expect read(source).enough_matches == enough
+}
+
+test "any other enough_matches is refused by name" {
+  value: Str = each(
+    "0",
+    "-1",
+    "1.5",
+    "5.0",
+    "1e30",
+    "9223372036854775808",
+    `"5"`,
+    "true",
+    "null",
+    "[5]",
+    "\{}",
+  )
+  expect refusal(`"budget"`, "\"enough_matches\": {value}, \"budget\"").contains("enough_matches")
+}
+
+test "the budget has to cover the coarse grid, however few matches are enough" {
+  expect refusal(`"budget": 20`, `"budget": 2, "enough_matches": 1`)
+    == "the coarse grid needs 3 runs, but the budget is 2"
+}
+
 test "extreme numbers are refused or handled, and never overflow" {
   numbers: [Str] = ["0", "0.000001", "9000000000000", "-9000000000000"]
   range = """

@@ -66,7 +66,7 @@ pub fn Sweep.run(self) -> (Plan, Ending) {
     io.File.sync,
   ]
 
-  var progress = Plan.new(@study.grid(), @study.budget, @study.attempts)
+  var progress = Plan.new(@study.grid(), @study.budget, @study.attempts, @study.enough_matches)
   while progress.next_batch() is some(batch) {
     invariant if is_stopped never returned true { progress.is_on_course() }
     invariant every _, sample in progress.sampled { Sweep.run_point returned sample }

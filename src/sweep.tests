@@ -150,3 +150,36 @@ test "a sweep fails if a reused answer can't go in its journal" {
   expect sweep_after([40, 60, 80], jobs: 2) fails io.Error { reason: :full, .. }
   expect Exec.calls.is_empty()
 }
+
+fn study_until(enough_matches: Int) -> Study { Study { ..study.read(line_study), enough_matches } }
+
+test "no run follows the last match, whatever order the runs finish in" (
+  delays: [u8; 9],
+  jobs: u8,
+) {
+  for at, delay in delays { answer_after(100ms * Int(delay), 40 + 5 * at) }
+  Exec.register_once("sim", hang, ["50"])
+  (progress, ending) = sweep_study(study_until(2), Int(jobs) % 4 + 1)
+  expect describe(progress) == "40 contradicts, 60 matches, 80 contradicts, 50+ matches"
+  expect ending == :finished and Exec.calls.size == 5 and journal_events("70").is_empty()
+}
+
+test "as many simulators run side by side as there are matches still to find" {
+  Exec.register("sim", Script { steps: [:sleep(10s), :stdout(`{"skid": 99}`)] })
+  (enough, rounds) = each((1, 3), (2, 2), (3, 1))
+  started = Clock.monotonic()
+  _ = sweep_study(study_until(enough), jobs: 8)
+  expect (Clock.monotonic() - started).seconds() / 10 == rounds
+}
+
+test "an earlier match counts only once it's reused" {
+  answer_all()
+  given = study_until(2)
+
+  // The sweep ends before it comes to 70, and never comes to 55.
+  answers = [55, 60, 70].map(speed => answer_at(evidence.Amount(speed), `{"skid": 12}`))
+  (progress, _) = sweep_study(given, each(1, 4), earlier_with(given, answers))
+  expect describe(progress) == "40 contradicts, 60 matches, 80 contradicts, 50 matches"
+  expect Exec.calls.map(call => call[1]).sorted() == ["40", "50", "80"]
+  expect journal_events("60") == ["reused"] and journal_events("70").is_empty()
+}
