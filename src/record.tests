@@ -210,6 +210,43 @@ fn sweep_as(name: Str, source: Str, budget: Budget, trouble: Trouble, options: S
   result.stdout
 }
 
+// The fine grid has 16 matches, so no sweep finds 17.
+type Enough = Size where 1 <= it <= 17
+
+// Compares a sweep that stops at enough matches with one that doesn't, and has the same trouble.
+fn check_enough(trouble: Trouble, enough: Enough, jobs: Int) {
+  scenarios.run(main.main, autostart: false, () => {
+    source = box_study.replace(`"budget"`, "\"enough_matches\": {enough}, \"budget\"")
+    printed = sweep_as("out", source, 99, trouble, " --jobs {jobs}")
+    launches = trouble.launches()
+    check_journal(launches)
+    check_tables(launches)
+    check_summary(launches)
+
+    whole = sweep_as("whole", box_study, 99, trouble)
+    whole_runs = read_file("whole/runs.csv") else panic("it's missing")
+    expect whole_runs.starts_with(text_of("runs.csv"))
+    if whole_runs.count(",matches,") >= enough {
+      expect rows_of("matches.csv").size == enough
+        and rows_of("runs.csv").last()?.get(5) == "matches"
+    }
+
+    if whole_runs.count(",matches,") < enough or whole_runs == text_of("runs.csv") {
+      expect printed == whole
+      for name in ["runs.csv", "matches.csv", "resolved.csv", "unresolved.csv"] {
+        expect read_file("whole/{name}") == text_of(name)
+      }
+    } else {
+      expect printed.starts_with("Stopped at enough matches, with regions still to refine.\n")
+    }
+  })
+}
+
+test "enough_matches only cuts a sweep short" (trouble: Trouble, enough: Enough, jobs: u8) {
+  set_time_limit(120s)
+  check_enough(trouble, enough, Int(jobs) % 8 + 1)
+}
+
 // Has the lines of a folder's journal that are of this start, each as these fields.
 fn lines_of(folder: Str, start: Start, fields: [Str]) -> List<List<Text>> {
   journal = read_file("{folder}/journal.jsonl") else panic("{folder} has no journal")

@@ -50,11 +50,14 @@ pub fn describe(
 }
 
 fn headline(study: Study, ending: Ending, samples: [Sample], regions: [Region]) -> Text {
+  has_enough = study.enough_matches == samples.count(sample => sample.matches())
+  is_unfinished = regions.any(region => region.verdict is :unfinished)
   match ending {
     :interrupted => "Incomplete: the sweep was interrupted."
     :cannot_start(why) => "Incomplete: the simulator couldn't be started: {why}."
-    :finished if regions.any(region => region.verdict is :unfinished) =>
-      "The budget ran out with regions still to refine."
+    :finished if is_unfinished and has_enough =>
+      "Stopped at enough matches, with regions still to refine."
+    :finished if is_unfinished => "The budget ran out with regions still to refine."
     :finished if samples.any(sample => sample.is_due_a_retry(study.attempts)) =>
       "The budget ran out before a run that hung could be retried."
     :finished if regions.any(region => region.verdict is :failed_run) =>
