@@ -90,16 +90,17 @@ proof fn start_alike(terms: Terms, first: [Sample], second: [Sample], count: Int
 pub spec fn Plan.is_on_course(self) -> Bool {
   made = @sampled.values()
   is_start_of_sweep(@terms(), made)
-    and queue(@grid, made) == if @waiting.is_empty() { next_round(@grid, made) } else { @waiting }
+    and queue(@grid, made)
+      == if @waiting().is_empty() { next_round(@grid, made) } else { @waiting() }
 }
 
 // The samples are those of a batch that the plan could hand out now, and none was cut short.
 pub spec fn Plan.expects(self, samples: [Sample]) -> Bool {
   attempts = min(@attempts, @budget - @spent)
-  0 < samples.size <= @waiting.size
+  0 < samples.size <= @waiting().size
     and samples.size * attempts <= @budget - @spent
     and every at, sample in samples {
-      sample.point == @waiting[at] and is_settled(sample, attempts)
+      sample.point == @waiting()[at] and is_settled(sample, attempts)
     }
 }
 
@@ -126,11 +127,4 @@ proof fn batch_is_one_at_a_time(terms: Terms, made: [Sample], samples: [Sample],
 
   if count == 0 { return }
   batch_is_one_at_a_time(terms, made, samples, count - 1)
-}
-
-// If the points that have been run are the queue's first ones, dropping them leaves the rest.
-proof fn drops_the_first(waiting: [Point], sampled: Map<Point, Sample>, count: Int) {
-  require 0 <= count <= waiting.size
-  require every at, point in waiting { sampled.has(point) == (at < count) }
-  claim waiting.filter(point => not sampled.has(point)) == waiting[count..]
 }

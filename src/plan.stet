@@ -25,13 +25,15 @@ pub type Plan {
   matched: Size = 0,
   // In the order in which they were chosen.
   pub readonly sampled: Map<Point, Sample> = Map(),
-  // The points that the latest survey asked for, and that haven't been run yet.
-  waiting: List<Point> = [],
+  // The points that the latest survey asked for. The first `done` have had their turn.
+  round: List<Point> = [],
+  done: Size = 0,
 }
   claim @spent <= @budget
   claim every point, sample in @sampled { sample.point == point }
-  claim every point in @waiting { not @sampled.has(point) }
-  claim has_no_repeats(@waiting)
+  claim @done <= @round.size
+  claim every at in @done..@round.size { not @sampled.has(@round[at]) }
+  claim has_no_repeats(@round)
   claim @spent == @sampled.values().sum(sample => sample.retries + 1)
   claim @matched == @sampled.values().count(sample => sample.matches())
   // A point's result is never replaced or dropped.
@@ -54,6 +56,8 @@ pub fn Plan.samples(self) -> List<Sample> { @sampled.values() }
 
 pub fn Plan.regions(self) -> List<Region> { survey(@grid, @samples()) }
 
+pub fn Plan.waiting(self) -> [Point] { @round[@done..] }
+
 // Returns none when the budget is spent, enough samples match, or there's nothing left to refine.
 pub fn Plan.next_batch(edit self) -> Batch? {
   // Even if every run in the batch hangs, the budget covers it.
@@ -75,23 +79,30 @@ pub fn Plan.next_batch(edit self) -> Batch? {
 
   claim if result is some(batch) {
     batch.points.size > 0
-      and batch.points.is_prefix_of(@waiting)
+      and batch.points.is_prefix_of(@waiting())
       and batch.attempts == min(@attempts, @budget - @spent)
   }
 
   runs_left = @budget - @spent
   if runs_left == 0 or @enough_matches == @matched { return none }
-  if @waiting.is_empty() { @waiting = next_round(@grid, @samples()) }
-  if @waiting.is_empty() { return none }
+  if @waiting().is_empty() {
+    @round = next_round(@grid, @samples())
+    @done = 0
+  }
+
+  if @waiting().is_empty() { return none }
 
   attempts = min(@attempts, runs_left)
   var room = runs_left / attempts
   if @enough_matches is some(enough) { room = min(room, enough - @matched) }
-  Batch { points: copy @waiting.first_items(room), attempts }
+  Batch { points: copy @waiting().first_items(room), attempts }
 }
 
-// Takes the samples of the latest batch, in the batch's order.
-pub fn Plan.record(edit self, samples: [Sample]) {
+// Takes the samples of the latest batch, in the batch's order. If the sweep was stopped, some of
+// its points may have none.
+pub fn Plan.record(edit self, batch: Batch, samples: [Sample]) {
+  proved require batch.points.is_prefix_of(@waiting())
+  proved require every sample in samples { batch.points.has(sample.point) }
   proved require @spent + samples.sum(sample => sample.retries + 1) <= @budget
   proved require every sample in samples { not @sampled.has(sample.point) }
   proved require has_no_repeats(samples.map(sample => sample.point))
@@ -103,7 +114,11 @@ pub fn Plan.record(edit self, samples: [Sample]) {
   }
 
   claim every point, sample in old @sampled { @sampled.get(point) == sample }
-  claim if (old self).is_on_course() and (old self).expects(samples) { @is_on_course() }
+  claim if (old self).is_on_course()
+      and (old self).expects(samples)
+      and samples.size == batch.points.size {
+    @is_on_course()
+  }
 
   spec start = self
   for at, sample in samples {
@@ -115,13 +130,9 @@ pub fn Plan.record(edit self, samples: [Sample]) {
     if sample.matches() { @matched += 1 }
   }
 
-  @waiting.retain(point => not @sampled.has(point))
+  @done += batch.points.size
   proof if start.is_on_course() and start.expects(samples) {
     batch_is_one_at_a_time(@terms(), start.sampled.values(), samples, samples.size)
-    prove every at, point in start.waiting { @sampled.has(point) == (at < samples.size) }
-    drops_the_first(start.waiting, @sampled, samples.size)
-    prove @waiting == start.waiting.filter(point => not @sampled.has(point))
-    prove @waiting == start.waiting[samples.size..]
   }
 }
 

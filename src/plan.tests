@@ -48,7 +48,7 @@ fn sweep(
 ) -> Plan {
   var plan = Plan.new(grid, budget, attempts, enough_matches)
   while plan.next_batch() is some(batch) {
-    plan.record(batch.points.map(place => world.sample(place, batch.attempts)))
+    plan.record(batch, batch.points.map(place => world.sample(place, batch.attempts)))
   }
 
   plan
@@ -120,7 +120,7 @@ test "the coarse grid comes first, and then only where the results change" {
 fn speeds_run(line: Str) -> List<Size> {
   var plan = Plan.new(grid_to(point(line.size - 1), 8), 100, 1)
   while plan.next_batch() is some(batch) {
-    plan.record(batch.points.map(place => {
+    plan.record(batch, batch.points.map(place => {
       outcome = match line[place.speed] {
         '<' => answer([:too_low])
         '=' => answer([:within])

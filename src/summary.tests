@@ -69,7 +69,10 @@ fn Behavior.sample(self, place: Point, attempts: Int) -> Sample {
 fn sweep_of(given: Study, behaviors: [Behavior; 9]) -> Plan {
   var progress = Plan.new(given.grid(), given.budget, given.attempts)
   while progress.next_batch() is some(batch) {
-    progress.record(batch.points.map(place => behaviors[place.speed].sample(place, batch.attempts)))
+    progress.record(
+      batch,
+      batch.points.map(place => behaviors[place.speed].sample(place, batch.attempts)),
+    )
   }
 
   progress

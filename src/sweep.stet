@@ -75,7 +75,7 @@ pub fn Sweep.run(self) -> (Plan, Ending) {
     }
 
     made = @run_batch(batch)
-    progress.record(made)
+    progress.record(batch, made)
     for sample in made {
       if sample.outcome is :not_started(why) { return (progress, :cannot_start(why)) }
     }

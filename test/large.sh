@@ -36,3 +36,20 @@ head -c "$(($(wc -c < out/journal.jsonl) / 2))" out/journal.jsonl > half/journal
 [ "$(wc -l < launches)" = 10000 ]
 [ "$(wc -l < again/journal.jsonl)" = 10000 ]
 for name in runs matches resolved unresolved; do cmp "out/$name.csv" "again/$name.csv"; done
+
+# A sweep that ends one match short of enough has the same reports.
+matches=$(($(wc -l < out/matches.csv) - 1))
+sweep_until() {
+  sed "s/\"budget\"/\"enough_matches\": $1, &/" study.json > until.json
+  "$PROGRAM" until.json --simulator ./simulator --out "$2" --jobs 64 --reuse out > summary
+}
+
+sweep_until "$((matches + 1))" short
+grep -q '^The budget ran out' summary
+for name in runs matches resolved unresolved; do cmp "out/$name.csv" "short/$name.csv"; done
+
+# With just enough, the runs end at the last match.
+sweep_until "$matches" enough
+grep -q '^Stopped at enough matches' summary
+last=$(tail -n 1 out/matches.csv | cut -d, -f1)
+head -n "$((last + 1))" out/runs.csv | cmp - enough/runs.csv
