@@ -4,14 +4,20 @@
 // claims that its samples are such a sweep, and `same_answers_same_sweep` that there's just one.
 part of plan
 
-pub spec data Terms { grid: Grid, budget: Int, attempts: Int }
+pub spec data Terms { grid: Grid, budget: Int, attempts: Int, enough_matches: Int? }
 
 pub spec fn Plan.terms(self) -> Terms {
-  Terms { grid: @grid, budget: @budget, attempts: @attempts }
+  Terms { grid: @grid, budget: @budget, attempts: @attempts, enough_matches: @enough_matches }
 }
 
 spec fn unspent(terms: Terms, made: [Sample]) -> Int {
   terms.budget - made.sum(sample => sample.retries + 1)
+}
+
+pub spec fn match_count(made: [Sample]) -> Int { made.count(sample => has_full_fit(sample)) }
+
+spec fn has_enough(terms: Terms, made: [Sample]) -> Bool {
+  terms.enough_matches is some(enough) and match_count(made) >= enough
 }
 
 // The points that are to be run after `made`, in order. A new round begins when one is used up.
@@ -30,7 +36,8 @@ pub spec fn is_settled(sample: Sample, attempts: Int) -> Bool {
 }
 
 spec fn comes_next(terms: Terms, made: [Sample], sample: Sample) -> Bool {
-  queue(terms.grid, made).first() == sample.point
+  not has_enough(terms, made)
+    and queue(terms.grid, made).first() == sample.point
     and is_settled(sample, min(terms.attempts, unspent(terms, made)))
 }
 
@@ -40,7 +47,7 @@ spec fn is_start_of_sweep(terms: Terms, made: [Sample]) -> Bool {
 
 pub spec fn is_whole_sweep(terms: Terms, made: [Sample]) -> Bool {
   is_start_of_sweep(terms, made)
-    and (unspent(terms, made) == 0 or queue(terms.grid, made).size == 0)
+    and (unspent(terms, made) == 0 or has_enough(terms, made) or queue(terms.grid, made).size == 0)
 }
 
 spec fn outcome_of_run(sample: Sample, earlier_runs: Int) -> Outcome {
@@ -66,19 +73,38 @@ pub proof fn same_answers_same_sweep(terms: Terms, first: [Sample], second: [Sam
   claim first == second
 
   count = min(first.size, second.size)
-  start_alike(terms, first, second, count)
+  start_alike(terms, terms, first, second, count)
   if count < first.size { prove comes_next(terms, first[..count], first[count]) }
   if count < second.size { prove comes_next(terms, second[..count], second[count]) }
 }
 
-proof fn start_alike(terms: Terms, first: [Sample], second: [Sample], count: Int) {
-  require is_start_of_sweep(terms, first) and is_start_of_sweep(terms, second)
+// A sweep with enough_matches is the start of the sweep without it. If it's any shorter, it has
+// enough matches.
+pub proof fn enough_only_cuts_short(terms: Terms, short: [Sample], whole: [Sample]) {
+  spec unlimited = Terms { ..terms, enough_matches: none }
+
+  require is_whole_sweep(terms, short) and is_whole_sweep(unlimited, whole)
+  require have_same_answers(short, whole)
+
+  claim short.is_prefix_of(whole)
+  claim short == whole or has_enough(terms, short)
+  claim if not has_enough(terms, whole) { short == whole }
+
+  count = min(short.size, whole.size)
+  start_alike(terms, unlimited, short, whole, count)
+  if count < short.size { prove comes_next(terms, short[..count], short[count]) }
+  if count < whole.size { prove comes_next(unlimited, whole[..count], whole[count]) }
+}
+
+proof fn start_alike(terms: Terms, other: Terms, first: [Sample], second: [Sample], count: Int) {
+  require other == Terms { ..terms, enough_matches: other.enough_matches }
+  require is_start_of_sweep(terms, first) and is_start_of_sweep(other, second)
   require have_same_answers(first, second) and 0 <= count <= min(first.size, second.size)
   claim first[..count] == second[..count]
   decreases count
 
   if count == 0 { return }
-  start_alike(terms, first, second, count - 1)
+  start_alike(terms, other, first, second, count - 1)
 
   // After the same samples, both sweeps run the same point with the same attempts, so they get the
   // same answers and stop retrying together.
@@ -94,6 +120,11 @@ pub spec fn Plan.is_on_course(self) -> Bool {
       == if @waiting().is_empty() { next_round(@grid, made) } else { @waiting() }
 }
 
+// This many more matches wouldn't be more than enough.
+pub spec fn Plan.has_room_for(self, count: Int) -> Bool {
+  if @enough_matches is some(enough) { @matched + count <= enough } else { true }
+}
+
 // The samples are those of a batch that the plan could hand out now, and none was cut short.
 pub spec fn Plan.expects(self, samples: [Sample]) -> Bool {
   attempts = min(@attempts, @budget - @spent)
@@ -105,7 +136,7 @@ pub spec fn Plan.expects(self, samples: [Sample]) -> Bool {
 }
 
 // Running a batch is like running its first `count` points one at a time, as their retries were set
-// aside.
+// aside and only the last of them can make enough matches.
 proof fn batch_is_one_at_a_time(terms: Terms, made: [Sample], samples: [Sample], count: Int) {
   spec waiting = queue(terms.grid, made)
   spec attempts = min(terms.attempts, unspent(terms, made))
@@ -114,12 +145,14 @@ proof fn batch_is_one_at_a_time(terms: Terms, made: [Sample], samples: [Sample],
   require 0 <= count <= samples.size <= waiting.size and is_start_of_sweep(terms, made)
   require made.size + samples.size <= Size.max_items()
   require samples.size * attempts <= unspent(terms, made)
+  require if terms.enough_matches is some(enough) { match_count(made) + samples.size <= enough }
   require every at, sample in samples {
     sample.point == waiting[at] and is_settled(sample, attempts)
   }
 
   claim is_start_of_sweep(terms, so_far)
   claim unspent(terms, made) - count * attempts <= unspent(terms, so_far) <= unspent(terms, made)
+  claim match_count(so_far) <= match_count(made) + count
   claim if count < waiting.size { queue(terms.grid, so_far) == waiting[count..] }
   claim if count == waiting.size > 0 { queue(terms.grid, so_far) == next_round(terms.grid, so_far) }
 

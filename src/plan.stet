@@ -8,7 +8,7 @@ part order
 
 import ./grid { Cell, Grid, Point, has_no_repeats }
 import ./regions { Region, survey }
-import ./samples { Outcome, Sample }
+import ./samples { Outcome, Sample, has_full_fit }
 
 pub type Attempts = Size where it >= 1
 pub type EnoughMatches = Int where it >= 1
@@ -35,7 +35,8 @@ pub type Plan {
   claim every at in @done..@round.size { not @sampled.has(@round[at]) }
   claim has_no_repeats(@round)
   claim @spent == @sampled.values().sum(sample => sample.retries + 1)
-  claim @matched == @sampled.values().count(sample => sample.matches())
+  claim @matched == match_count(@sampled.values())
+  claim if @enough_matches is some(enough) { @matched <= enough }
   // A point's result is never replaced or dropped.
   claim every method {
     every point, sample in old @sampled { @sampled.get(point) == sample }
@@ -62,6 +63,9 @@ pub fn Plan.waiting(self) -> [Point] { @round[@done..] }
 pub fn Plan.next_batch(edit self) -> Batch? {
   // Even if every run in the batch hangs, the budget covers it.
   claim if result is some(batch) { @spent + batch.points.size * batch.attempts <= @budget }
+
+  // Even if every run in the batch matches, none is made after there are enough.
+  claim if result is some(batch) { @has_room_for(batch.points.size) }
 
   // No point is handed out twice, though several cells may want it.
   claim if result is some(batch) {
@@ -102,6 +106,7 @@ pub fn Plan.next_batch(edit self) -> Batch? {
 // its points may have none.
 pub fn Plan.record(edit self, batch: Batch, samples: [Sample]) {
   proved require batch.points.is_prefix_of(@waiting())
+  proved require @has_room_for(samples.size)
   proved require every sample in samples { batch.points.has(sample.point) }
   proved require @spent + samples.sum(sample => sample.retries + 1) <= @budget
   proved require every sample in samples { not @sampled.has(sample.point) }
@@ -123,6 +128,7 @@ pub fn Plan.record(edit self, batch: Batch, samples: [Sample]) {
   spec start = self
   for at, sample in samples {
     invariant @sampled.values() == (old @sampled).values() + samples[..at]
+    invariant @matched == old @matched + match_count(samples[..at])
     invariant every later in at..samples.size { not @sampled.has(samples[later].point) }
 
     @sampled[sample.point] = sample

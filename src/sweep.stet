@@ -6,7 +6,7 @@ import tasks
 import ./earlier { Earlier, Judged }
 import ./grid { Point, has_no_repeats }
 import ./journal { Journal }
-import ./plan { Attempts, Batch, Plan, Terms, is_settled, is_whole_sweep }
+import ./plan { Attempts, Batch, Plan, Terms, is_settled, is_whole_sweep, match_count }
 import ./samples { Outcome, Sample }
 import ./simulator
 import ./study { Scenario, Study }
@@ -43,7 +43,13 @@ pub fn Sweep.run(self) -> (Plan, Ending) {
   }
 
   // Whatever `jobs` is, and however the runs overlap, the samples are those of one run at a time.
-  spec terms = Terms { grid: @study.grid(), budget: @study.budget, attempts: @study.attempts }
+  spec terms = Terms {
+    grid: @study.grid(),
+    budget: @study.budget,
+    attempts: @study.attempts,
+    enough_matches: @study.enough_matches,
+  }
+
   claim if succeeds and result.1 is :finished and is_stopped never returned true {
     is_whole_sweep(terms, result.0.sampled.values())
   }
@@ -52,6 +58,11 @@ pub fn Sweep.run(self) -> (Plan, Ending) {
   claim if succeeds and result.1 is :interrupted { is_stopped returned true }
   claim if succeeds and result.1 is :cannot_start(why) {
     any _, sample in result.0.sampled { sample.outcome == :not_started(why) }
+  }
+
+  // However it ends, it never has more matches than were asked for.
+  claim if succeeds and @study.enough_matches is some(enough) {
+    match_count(result.0.sampled.values()) <= enough
   }
 
   // One point's hang or crash never stops another's run. Nothing here races a task or gives it a
@@ -102,6 +113,7 @@ fn Sweep.run_batch(self, batch: Batch) -> List<Sample> {
   }
 
   // Each sample is of a point that was handed out, and no point has two.
+  claim if succeeds { result.size <= batch.points.size }
   claim if succeeds {
     every sample in result { batch.points.has(sample.point) }
   }
