@@ -3,6 +3,7 @@ import ./bounds { Bounds }
 import ./earlier { Earlier }
 import ./evidence { Amount }
 import ./grid { Point, Span }
+import ./plan { match_count }
 import ./regions { Region, Verdict }
 import ./samples { Sample }
 import ./study { Range, Study, amount_text }
@@ -50,6 +51,11 @@ pub fn describe(
 }
 
 fn headline(study: Study, ending: Ending, samples: [Sample], regions: [Region]) -> Text {
+  claim result.starts_with("Stopped at enough matches")
+    == (ending is :finished
+      and study.enough_matches == match_count(samples)
+      and any region in regions { region.verdict is :unfinished })
+
   has_enough = study.enough_matches == samples.count(sample => sample.matches())
   is_unfinished = regions.any(region => region.verdict is :unfinished)
   match ending {
