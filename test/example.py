@@ -96,3 +96,21 @@ for name in ["runs.csv", "matches.csv", "resolved.csv", "unresolved.csv"]:
 assert continued["summary.txt"] == fresh["summary.txt"] + b"Reused from earlier sweeps: 1829 of 2003 runs\n"
 assert continued["journal.jsonl"].count(b'"event":"start"') == 2003 - 1829
 assert contents("many") == before
+
+# The fifth match is run 238. Whatever --jobs is, nothing is launched after it.
+until_five = json.loads((EXAMPLE / "study.json").read_text()) | {"enough_matches": 5}
+Path("five.json").write_text(json.dumps(until_five))
+for jobs in ["1", "16"]:
+    sweep(f"five{jobs}", jobs, study="five.json")
+    five = contents(f"five{jobs}")
+    assert five["summary.txt"].startswith(b"Stopped at enough matches, with regions still to refine.\n")
+    assert five["runs.csv"].splitlines() == before["runs.csv"].splitlines()[: 1 + 238]
+    assert five["matches.csv"].splitlines() == before["matches.csv"].splitlines()[: 1 + 5]
+    assert five["journal.jsonl"].count(b'"event":"start"') == 238
+
+# Without the field, --reuse finishes it.
+sweep("finished", "16", "--reuse", "five16")
+finished = contents("finished")
+for name in ["runs.csv", "matches.csv", "resolved.csv", "unresolved.csv"]:
+    assert finished[name] == before[name], f"{name} differs once it's finished"
+assert finished["summary.txt"] == before["summary.txt"] + b"Reused from earlier sweeps: 238 of 1829 runs\n"
