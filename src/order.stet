@@ -93,7 +93,6 @@ pub proof fn enough_only_cuts_short(terms: Terms, short: [Sample], whole: [Sampl
   count = min(short.size, whole.size)
   start_alike(terms, unlimited, short, whole, count)
   if count < short.size { prove comes_next(terms, short[..count], short[count]) }
-  if count < whole.size { prove comes_next(unlimited, whole[..count], whole[count]) }
 }
 
 proof fn start_alike(terms: Terms, other: Terms, first: [Sample], second: [Sample], count: Int) {

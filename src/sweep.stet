@@ -80,6 +80,8 @@ pub fn Sweep.run(self) -> (Plan, Ending) {
   var progress = Plan.new(@study.grid(), @study.budget, @study.attempts, @study.enough_matches)
   while progress.next_batch() is some(batch) {
     invariant if is_stopped never returned true { progress.is_on_course() }
+
+    // The plan has only what the runs gave, and all of it.
     invariant every _, sample in progress.sampled { Sweep.run_point returned sample }
     invariant every Sweep.run_point(_, point, _) returned sample {
       progress.sampled.get(point) == sample
