@@ -19,9 +19,33 @@ That prints:
     Not ruled out: within speed 60 to 100, grip 0.5 to 0.9, reaction 0.8 to 1.55
     Caution: a match can hide between samples, in ruled-out regions as wide as speed 16, grip 0.2, reaction 0.4. Check with smaller steps.
 
-It exits with 0 if it finished or spent its budget, even if some simulations failed, with 1 if it had
-to stop early, couldn't write its reports or found that the simulator's file had changed, and with 2 if
-it refused its input. After Ctrl-C it reports the runs made so far, and then ends by that signal.
+It exits with 0 if it finished, spent its budget or found enough matches, even if some simulations
+failed, with 1 if it had to give up, couldn't write its reports or found that the simulator's file had
+changed, and with 2 if it refused its input. After Ctrl-C it reports the runs made so far, and then ends
+by that signal.
+
+## Stopping at enough matches
+To ask only whether something was possible at all, add a field such as `"enough_matches": 5` to the
+study. Points are taken in the usual order, and once that many samples match, no more runs are made, even
+in the middle of the coarse grid. The example then ends after 238 runs, and saves all its reports. If any
+region is still `unfinished`, the summary begins:
+
+    Stopped at enough matches, with regions still to refine.
+
+**Such a sweep's matches don't show the whole range that fits.** They're just the first that were found.
+The example's five have reaction times from 1 to 1.4, and the whole sweep's from 0.85 to 1.4. More may lie
+in any unfinished region, and a later sample on a ruled-out region's border can still reopen it.
+
+To finish the sweep later, take the field out of the study, or raise it, and reuse the results:
+
+    out/sweep five.json --simulator example/simulator --out tmp/five
+    out/sweep example/study.json --simulator example/simulator --out tmp/whole --reuse tmp/five
+
+Here five.json is the example's study with the field added. A reused answer that matches counts like any
+other, and an earlier answer that isn't reused doesn't count.
+
+Since any run may match, no more simulators run at once than there are matches still to find. So with
+`"enough_matches": 1` they run one at a time, whatever `--jobs` is.
 
 ## Continuing a sweep
 After a power cut, or to try a larger budget, other tolerances or smaller steps, name the earlier
@@ -62,6 +86,7 @@ with up to six decimal places.
 | `speed`, `grip`, `reaction` | Each has `from`, `to`, `coarse_step` and `fine_step`. The range and the coarse step are whole numbers of fine steps. To fix a value, make `from` equal `to`. |
 | `evidence` | A list of `name`, `measured` and `tolerance`. A run matches if every value is within its tolerance, limits included. Give a resting position as one measurement for each coordinate. |
 | `budget` | The most simulator runs to make, retries and reused answers included. It has to cover the coarse grid. |
+| `enough_matches` | A whole number from 1 up. The sweep stops once that many samples match. If it's left out, the sweep goes on. The budget still has to cover the coarse grid. |
 | `timeout_seconds` | A run that takes longer has hung, and is killed with all that it started. |
 | `attempts` | How many times in all to try a point that hangs. The default is 3. |
 | `max_output_bytes` | A run that prints more than this to either stream has failed. The default is 1 MiB. |
@@ -133,7 +158,8 @@ The proofs don't show that a sweep ends, or that it never panics.
   launch counts even if the simulator couldn't start, or was stopped before it did.
 - No point is handed out twice, and a point is retried only after a hang. Each point's result is what
   its own last run gave, or the answer reused there, and is never replaced or dropped.
-- Unless it's stopped early, it ends only when its budget is spent or no region is unfinished.
+- Unless a signal or a simulator that can't start stops it, it ends only when its budget is spent, it has
+  enough matches or no region is unfinished.
 - It says that it was interrupted only if it was told to stop, and that a simulator couldn't start only
   if one couldn't.
 - One point's hang or crash never cancels another's run. Only a signal, a simulator that couldn't start
@@ -142,6 +168,15 @@ The proofs don't show that a sweep ends, or that it never panics.
   list them in the same order, whatever `--jobs` is and whatever order the runs finish in. A reused
   answer counts as a first attempt, so reuse changes none of that. This leaves out a sweep that's
   stopped by a signal, or by a simulator that can't start.
+
+**Enough matches,** in a sweep that gets as far as its reports
+- It never has more matching samples than `enough_matches`. What's proved of regions holds wherever it
+  stops, so one that lacks a corner, or a point that it needs to be split, is `unfinished`.
+- Given the same answers, its runs are the first runs of the sweep without the field, and none follows the
+  match that made enough. If it never has that many, they're all of them. This too leaves out a sweep
+  that's stopped by a signal, or by a simulator that can't start.
+- The line that's chosen to head the summary says "Stopped at enough matches" just when the sweep wasn't
+  stopped in those ways, has that many and has an unfinished region. The exit code is only tested.
 
 **The journal**
 - No simulator is launched until its start has been written and synced.
@@ -179,6 +214,8 @@ The proofs don't show that a sweep ends, or that it never panics.
 - Reading the study, writing a grid point in its units, and giving those numbers to the simulator.
 - Where a cell is cut, that the largest cells come first, and that a larger budget only adds points.
   The example is compared with a calculation at every point of its fine grid.
+- That a sweep which never has enough matches saves the same CSV files and summary as one without the
+  field. The two are compared under generated hangs and crashes.
 - That the search around failed runs only adds runs after those that would be made without it.
 - That the CSV files with `--reuse` are a plain sweep's, and the summary's count of reused answers. The
   two are compared under generated hangs, crashes and budgets, and after disk faults and power cuts.
