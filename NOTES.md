@@ -73,7 +73,7 @@
   large for 64 bits. It may be more than the budget.
 - A batch has no more points than there are matches still to find, even if some have answers to reuse.
 - The summary says that the sweep stopped at enough matches only if a region is `unfinished`, and then
-  even if the budget is spent too. A sweep that's interrupted during its last run still says that instead.
+  even if the budget is spent too. After a signal, even during the last run, it says `Incomplete` as usual.
 - If the results folder is renamed during a sweep, the reports follow it.
 - An earlier run that failed, hung, was stopped or never ended uses up no attempt in a later sweep.
 - An earlier answer is ignored, even by the warning, if it lacks a number for a measurement, or either
