@@ -127,7 +127,9 @@ van. With a skid of 29 ± 0.5 and a rest of 40 ± 2, the sweep prints `Not ruled
 its caution. Halve the speed's coarse step, and it finds 17 matches.
 
 ## What's proved
-The proofs don't show that a sweep ends, or that it never panics.
+The proofs don't show that a sweep ends, or that it never panics. They take the budget, the evidence and
+the other settings as given. That those are your study's, for new runs and reused answers alike, is only
+tested. So is what the CSV files and the summary say.
 
 **Answers**
 - A run is an answer just when the simulator exited with 0, all its output was read, and that has a
@@ -142,41 +144,41 @@ The proofs don't show that a sweep ends, or that it never panics.
 - A region is ruled out only if all its corners were run, and every sample in it or on its border
   misses the same measurement on the same side. So a failed, hung or matching sample is never in a
   region that's ruled out. Likewise, every sample in a matching region fits.
-- If, inside a region, each simulated value only rises or only falls along each axis, then that goes
-  for the grid points that weren't run too: none that fits is ruled out, and none that misses is in
-  a matching region. Nothing checks that your simulator is that steady.
+- Suppose that inside a region, each simulated value only rises or only falls along each axis. Then its
+  verdict holds for the grid points that weren't run too: none that fits is ruled out, and none that
+  misses is in a matching region. Nothing checks that your simulator is that steady.
 - A cell whose answers disagree, or that has both an answer and a point with no answer, is split down
   to the fine steps, or else listed as `unfinished`. No other is split below the coarse grid.
 - A `boundary` has answers that disagree, and is at most one fine step wide. A `failed_run` has a
   sample with no answer, and is that narrow too or has no answer at all. An `unfinished` region needs a
   point that hasn't been run.
-- A round takes the cells that are split only for a point with no answer just when no other cell needs
-  a run, and then it takes them all.
+- The search around failed runs waits until no other cell needs a run. Then it takes all of its cells
+  in one round.
 
-**Runs,** in a sweep that gets as far as its reports
+**Runs,** in a sweep that gets as far as its reports. A sweep is *cut short* if a signal stops it, or a
+simulator can't start.
 - Its count of runs is the simulators launched plus the answers reused, and is within its budget. A
   launch counts even if the simulator couldn't start, or was stopped before it did.
 - No point is handed out twice, and a point is retried only after a hang. Each point's result is what
   its own last run gave, or the answer reused there, and is never replaced or dropped.
-- Unless a signal or a simulator that can't start stops it, it ends only when its budget is spent, it has
-  enough matches or no region is unfinished.
+- Unless it's cut short, it ends only when its budget is spent, it has enough matches or no region is
+  unfinished.
 - It says that it was interrupted only if it was told to stop, and that a simulator couldn't start only
-  if one couldn't.
+  if one couldn't. That a sweep which is cut short always says so is only tested.
 - One point's hang or crash never cancels another's run. Only a signal, a simulator that couldn't start
   or a journal that can't be written does.
 - Two sweeps of a study that get the same answer to each attempt at each point make the same runs, and
   list them in the same order, whatever `--jobs` is and whatever order the runs finish in. A reused
   answer counts as a first attempt, so reuse changes none of that. This leaves out a sweep that's
-  stopped by a signal, or by a simulator that can't start.
+  cut short.
 
 **Enough matches,** in a sweep that gets as far as its reports
-- It never has more matching samples than `enough_matches`. What's proved of regions holds wherever it
-  stops, so one that lacks a corner, or a point that it needs to be split, is `unfinished`.
-- Given the same answers, its runs are the first runs of the sweep without the field, and none follows the
-  match that made enough. If it never has that many, they're all of them. This too leaves out a sweep
-  that's stopped by a signal, or by a simulator that can't start.
-- The line that's chosen to head the summary says "Stopped at enough matches" just when the sweep wasn't
-  stopped in those ways, has that many and has an unfinished region. The exit code is only tested.
+- It never has more matching samples than `enough_matches`. Wherever it stops, a region that still needs
+  a run is `unfinished`, and so isn't ruled out.
+- Unless it's cut short, it makes the same runs as a sweep without the field that gets the same answers,
+  and stops at the match that makes enough. If it never has that many, it makes all of those runs.
+- Unless it's cut short, "Stopped at enough matches" is chosen as the summary's first line just when it has
+  that many and a region is unfinished. The exit code is only tested.
 
 **The journal**
 - No simulator is launched until its start has been written and synced.
@@ -194,9 +196,10 @@ The proofs don't show that a sweep ends, or that it never panics.
   point, both streams and the time of the run. That every line is looked at is only tested.
 - An answer is ignored just when it lacks a number for a measurement, or a stream is over the limit.
   The others are judged as a new run's output is.
-- A point reuses the first of those at its very place, just when they all give the same numbers as
-  written. Nothing is then launched for it. That folders are read in the order given is only tested.
-- The places found for the warning are just those where such an answer fits, in a ruled-out region or
+- Of the answers at one speed, grip and reaction time, the first is reused, just when they all give the
+  same numbers as written. Nothing is then launched for that point. That each point looks up its own
+  speed, grip and reaction time, and that folders are read in the order given, are only tested.
+- The warning is about just the earlier answers that fit, aren't ignored, and lie in a ruled-out region or
   on its border. A region's bounds in the study's units, and the line with its box, are only tested.
 - Reading earlier folders changes no file, and the new folder isn't created until they've all been
   accepted. That it's outside them is only tested.
