@@ -55,3 +55,67 @@ Each of these was seen. All but the second follow from a gap that README.md name
 - INT, HUP, QUIT and KILL in mid-sweep, each followed by `--reuse`, and a sweep suspended past its timeout.
 - Links, spaces and `..` in paths, a study from a pipe, a folder reused twice, and one inside another.
 - 1,000 jobs, 100 jobs that each print 1 MB, 200 measurements, and a coarse grid of a million points.
+
+## 2027-01-07, at 9f7a394
+A second look, where the first didn't go. One new bug. The program is unchanged, so all of the above stands.
+
+### Bug: with `--reuse`, a quick run is recorded as hung, and its match can be lost
+**Input.** A simulator that prints a long log, which is within the default `max_output_bytes`:
+
+    seq 1000000 | head -c 1000000 > log
+    printf '%s\n' '#!/bin/sh' 'cat log >&2' 'echo "{\"x\": $1}"' > sim; chmod +x sim
+
+This is s.json, and first.json is the same with the speed's `from` set to 2:
+
+    {"speed": {"from": 1, "to": 4000, "coarse_step": 1, "fine_step": 1},
+     "grip": {"from": 1, "to": 1, "coarse_step": 1, "fine_step": 1},
+     "reaction": {"from": 1, "to": 1, "coarse_step": 1, "fine_step": 1},
+     "evidence": [{"name": "x", "measured": 1, "tolerance": 0}], "budget": 20000, "timeout_seconds": 1}
+
+Each of these sweeps writes a journal of over 4 GB:
+
+    sweep first.json --simulator ./sim --out first
+    sweep s.json --simulator ./sim --out plain --jobs 64
+    sweep s.json --simulator ./sim --out again --jobs 64 --reuse first
+
+**Right answer.** Speed 1 matches at its first attempt, and `again` has the same CSV files as `plain`, where
+nothing hangs. The simulator takes a few milliseconds, and it's the only one that the last sweep launches.
+NOTES.md's rule 10 says that reuse saves only time, whatever `--jobs` is.
+
+**What it did.** In three tries out of three, on 4 cores, `again` listed all three attempts at speed 1 as
+`hung`, with "it didn't finish within timeout_seconds". It printed `Matching samples: none` and `some simulations
+failed`, and exited with 0. The region is a `failed_run`, so nothing is wrongly ruled out. But the match is lost,
+and the other side's list has hangs that they can't repeat.
+
+It takes long logs, many jobs, and a few launches among many reused answers. It didn't happen with `--jobs 16`
+or an empty log. With speeds up to 2,000, one attempt hung and the retry matched. So it did with speeds up to
+3,000, a log of 4 MB, a higher `max_output_bytes`, `--jobs 32` and the example's timeout of 10 s.
+
+### For the owner to decide
+Each of these was seen. They're numbered on from the list above.
+
+6. **A sweep that runs out of budget rules out regions that a larger one would reopen.** Take the example with
+   a skid of 17 ± 1.5 and a rest of 39 ± 1. A budget of 300 lists speed 48 to 56, grip 0.6 to 0.7, reaction 1.6
+   to 1.8 as `ruled_out`. With 3,000, the same steps find three matches in it, and four in another such region.
+   README.md warns of reopening only under `enough_matches`, and the summary's caution suggests smaller steps.
+   Should both say that what an unfinished sweep rules out isn't final?
+7. **A budget that just covers the coarse grid leaves most of `--jobs` unused.** The example's 72 points, with a
+   budget of 72, `--jobs 72` and a simulator that takes 1 s, take 12 s, against 1 s with `"attempts": 1`. Runs of
+   ten minutes would make that two hours. NOTES.md has the rule, but README.md doesn't tell the user.
+8. **A second Ctrl-C loses the reports.** If the simulators are slow to stop, pressing it again after 0.4 s ends
+   the sweep like a kill, with just the journal of its runs. README.md says only that Ctrl-C saves the reports.
+
+### Tried, with no bug
+- `nohup`, ignored or blocked signals, an ignored SIGCHLD, closed or full standard streams, and a real terminal,
+  with Ctrl-C, a hangup and simulators that use it. The environment and the descriptors that a simulator gets.
+- Every exit code and every signal as a simulator's end. Runs that hang or crash and leave a daemon, beside
+  good runs with daemons of their own. 8,000 runs that mostly hang, crash or flood, with only 128 descriptors.
+- Three sweeps started at once into one folder, 100 times. 64 jobs writing journal lines of up to 900 KB.
+- Deleting or replacing the journal, or deleting its folder, in mid-sweep, which stops it with exit code 1.
+  Emptying the journal in place goes unnoticed, though runs.csv still has every run.
+- 2,800 answers on and beside a limit, of either sign and in five spellings, checked against a model, and again
+  through `--reuse`. Output of exactly `max_output_bytes`, and of one byte more.
+- Options in other orders and forms, names that aren't UTF-8, and the sweep as its own simulator.
+- 70 sets of evidence on the example's ranges, against all 17,425 grid points. No finished sweep ruled out a match.
+- 100,000 runs with 3% failing at scattered points, which reuse repeats in 8 s. A coarse grid of 5.5 million
+  points with `enough_matches`, which works but needs 4.6 GB.
