@@ -145,6 +145,43 @@ test "an earlier answer takes a launch's place, and one run of the budget" {
   expect journal_events("60") == ["reused"] and journal_events("75").is_empty()
 }
 
+// What an earlier sweep knew of a speed, and what the simulator does there today.
+data Prospect { is_known: Bool, delay: u8, hangs_once: Bool }
+
+// Reading a simulator's output shares one core with all else, and its timeout runs meanwhile.
+test "while a simulator runs, the sweep works only on its launches" (
+  prospects: [Prospect; 9],
+  jobs: u8,
+) {
+  var known = List<Int>()
+  for at, prospect in prospects {
+    speed = 40 + 5 * at
+    answer_after(100ms * Int(prospect.delay), speed)
+    if prospect.hangs_once { Exec.register_once("sim", hang, ["{speed}"]) }
+    if prospect.is_known { known.push(speed) }
+  }
+
+  (progress, _) = sweep_after(known, Int(jobs) % 4 + 1)
+  expect describe(progress).replace("+", "")
+    == "40 contradicts, 60 matches, 80 contradicts, 50 matches, 70 matches, 45 contradicts, 75 contradicts"
+
+  var running = 0
+  for line in io.read_text("journal").lines() {
+    match json.parse(line).at("event").text() {
+      "start" => running += 1
+      "matches" | "contradicts" | "hung" => running -= 1
+      else => expect running == 0
+    }
+  }
+}
+
+test "simulators run side by side, though reused points come between them" {
+  Exec.register("sim", Script { steps: [:sleep(10s), :stdout(`{"skid": 12}`)] })
+  started = Clock.monotonic()
+  _ = sweep_after([60], jobs: 2)
+  expect (Clock.monotonic() - started).seconds() / 10 == 1
+}
+
 test "a sweep fails if a reused answer can't go in its journal" {
   Disk.free_bytes = 0
   expect sweep_after([40, 60, 80], jobs: 2) fails io.Error { reason: :full, .. }
