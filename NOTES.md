@@ -27,6 +27,8 @@
 15. Stopping early never rules out a region that still needs a run.
 16. A sweep that never has that many matches, or whose study lacks the field, gives the same reports as
     if there were no such field.
+17. Reusing other points' answers never turns a run that would answer into a hang. A run that really
+    outlasts the timeout is still hung.
 
 ## Other rules
 - A cell is judged by all the samples on its border as well as its corners, so a neighbor's sample can
@@ -75,6 +77,8 @@
 - The summary says that the sweep stopped at enough matches only if a region is `unfinished`, and then
   even if the budget is spent too. After a signal, even during the last run, it says `Incomplete` as usual.
 - If the results folder is renamed during a sweep, the reports follow it.
+- A batch's reused answers go in the journal before any of its simulators is launched. So a sweep that's
+  cut short may list reused answers that come after a point that it never ran.
 - An earlier run that failed, hung, was stopped or never ended uses up no attempt in a later sweep.
 - An earlier answer is ignored, even by the warning, if it lacks a number for a measurement, or either
   stream is over `max_output_bytes`. That's its size as recorded, where U+FFFD takes three bytes.

@@ -222,5 +222,7 @@ simulator can't start.
 - That the search around failed runs only adds runs after those that would be made without it.
 - That the CSV files with `--reuse` are a plain sweep's, and the summary's count of reused answers. The
   two are compared under generated hangs, crashes and budgets, and after disk faults and power cuts.
+- That no reused answer is recorded while a simulator runs, where it could hold up a quick run until
+  its timeout.
 - Killing simulators that hang, signals, a results folder that's renamed during the sweep, and
   failures of the disk, including that the journal's lines can be read after one.

@@ -77,7 +77,7 @@ fn judge(study: Study, answer: Answer) -> Judged? {
 }
 
 // Returns the first answer at this very place, unless another one there differs from it.
-pub fn Earlier.reusable_at(self, place: Place) -> Judged? {
+pub fn Earlier.reusable_at(self, place: Place) -> read Judged? {
   claim result
     == if @taken.first_where(judged => judged.answer.place == place) is some(first)
         and all_give(@taken, place, first.readings) {

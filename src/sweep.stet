@@ -66,8 +66,8 @@ pub fn Sweep.run(self) -> (Plan, Ending) {
   }
 
   // One point's hang or crash never stops another's run. Nothing here races a task or gives it a
-  // deadline, and only stop_other_runs cancels one. Sweep.run_batch says when it may.
-  claim never uses stop_other_runs except [Sweep.run_batch]
+  // deadline, and only stop_other_runs cancels one. Sweep.run_points says when it may.
+  claim never uses stop_other_runs except [Sweep.run_points]
   claim never uses tasks except [
     stop_other_runs,
     tasks.map,
@@ -141,41 +141,112 @@ fn Sweep.run_batch(self, batch: Batch) -> List<Sample> {
     }
   }
 
+  // Tasks share one core, and writing out earlier answers can keep it busy for seconds. A simulator
+  // would wait that long for its output to be read, while its timeout ran. So those answers go
+  // first.
+  reused = @run_points(batch.points.filter(point => @can_reuse(point)), batch.attempts)
+  launched = @run_points(batch.points.filter(point => not @can_reuse(point)), batch.attempts)
+  made = @in_order(batch.points, reused, launched)
+  proof keeps_points_apart(batch.points, made)
+  made.filter_map(sample => sample)
+}
+
+// Has a sample for each point, or none if the sweep was stopped before its turn.
+fn Sweep.run_points(self, points: [Point], attempts: Attempts) -> List<Sample?> {
+  claim if succeeds { are_slots_of(result, points) }
+  claim if succeeds {
+    simulator.launch.calls.size + Journal.note_reuse.calls.size
+      == run_count(result)
+      <= points.size * attempts
+  }
+
+  claim if succeeds {
+    Sweep.run_once never failed and Journal.note_reuse never failed
+  }
+
+  claim if succeeds and is_stopped never returned true {
+    every slot in result { slot is some(sample) and is_settled(sample, attempts) }
+  }
+
+  claim if succeeds {
+    every slot in result {
+      if slot is some(sample) { Sweep.run_point(attempts: attempts) returned sample }
+    }
+  }
+
+  claim if succeeds {
+    every Sweep.run_point(_, point, _) returned sample {
+      result.has(sample) and sample.point == point
+    }
+  }
+
   // The other runs are stopped only for a simulator that couldn't start.
   claim before stop_other_runs() {
     any Sweep.run_point(_, _, _) returned sample { sample.outcome is :not_started(_) }
   }
 
-  made = tasks.map(batch.points, max_tasks: @jobs, point => {
+  tasks.map(points, max_tasks: @jobs, point => {
     // A task that fails cancels the others too, so only the journal may make it fail.
     claim if fails {
       Journal.note_start failed or Journal.note_end failed or Journal.note_reuse failed
     }
 
     if is_stopped() { return none }
-    sample = @run_point(point, batch.attempts)
+    sample = @run_point(point, attempts)
 
     // A machine that's short of processes would otherwise make the results depend on --jobs.
     if sample.outcome is :not_started(_) { stop_other_runs() }
     some(sample)
   })
+}
 
-  // This keeps the proof that no point is skipped from needing a long search.
-  prove if is_stopped never returned true {
-    every slot in made { slot is not none }
+spec fn are_slots_of(made: [Sample?], points: [Point]) -> Bool {
+  made.size == points.size and every at, slot in made {
+    if slot is some(sample) { sample.point == points[at] }
+  }
+}
+
+spec fn run_count(made: [Sample?]) -> Int {
+  made.sum(slot => if slot is some(sample) { sample.retries + 1 } else { 0 })
+}
+
+// Puts the two kinds of sample back in the order of the points.
+fn Sweep.in_order(self, points: [Point], reused: [Sample?], launched: [Sample?]) -> List<Sample?> {
+  proved require are_slots_of(reused, points.filter(point => @can_reuse(point)))
+  proved require are_slots_of(launched, points.filter(point => not @can_reuse(point)))
+  claim are_slots_of(result, points)
+  claim run_count(result) == run_count(reused) + run_count(launched)
+  claim every slot: Sample? { result.has(slot) == (reused.has(slot) or launched.has(slot)) }
+
+  var made = List<Sample?>(), reuses = 0
+  for at, point in points {
+    invariant reuses == points[..at].filter(each => @can_reuse(each)).size
+    invariant at - reuses == points[..at].filter(each => not @can_reuse(each)).size
+    invariant reuses <= reused.size and at - reuses <= launched.size
+    invariant are_slots_of(made, points[..at])
+    invariant run_count(made) == run_count(reused[..reuses]) + run_count(launched[..at - reuses])
+    invariant every slot: Sample? {
+      made.has(slot) == (reused[..reuses].has(slot) or launched[..at - reuses].has(slot))
+    }
+
+    prove points == points[..at] + [point] + points[at + 1..]
+    if @can_reuse(point) {
+      prove points.filter(each => @can_reuse(each))[reuses] == point
+      made.push(reused[reuses])
+      reuses += 1
+    } else {
+      prove points.filter(each => not @can_reuse(each))[at - reuses] == point
+      made.push(launched[at - reuses])
+    }
   }
 
-  proof keeps_points_apart(batch.points, made)
-  made.filter_map(sample => sample)
+  made
 }
 
 // Leaving out the points that were skipped adds no point, and repeats none.
 proof fn keeps_points_apart(points: [Point], made: [Sample?]) {
-  require made.size == points.size
-  require every at, slot in made {
-    if slot is some(sample) { sample.point == points[at] }
-  }
-
+  require are_slots_of(made, points)
+  claim made.filter_map(slot => slot).sum(sample => sample.retries + 1) == run_count(made)
   claim every sample in made.filter_map(slot => slot) { points.has(sample.point) }
   claim if has_no_repeats(points) {
     has_no_repeats(made.filter_map(slot => slot).map(sample => sample.point))
@@ -250,7 +321,9 @@ fn Sweep.run_point(self, point: Point, attempts: Attempts) -> Sample {
   }
 }
 
-fn Sweep.reusable_at(self, point: Point) -> Judged? {
+fn Sweep.can_reuse(self, point: Point) -> Bool { @reusable_at(point) is not none }
+
+fn Sweep.reusable_at(self, point: Point) -> read Judged? {
   (try @earlier).reusable_at(@study.place_at(point))
 }
 
