@@ -1,0 +1,100 @@
+// The owner's cases of the warnings about reuse, each with all that it prints.
+import exec { Script }
+import server/scenarios { CommandResult, read_file, run_command, write_file }
+import ./helpers { line_study }
+import ./main
+
+with scenarios
+
+// The skids from 13.5 to 14.5 match, which is just at speed 50. The coarse study misses that.
+const coarse = line_study.replace(`12, "tolerance": 2.5`, `14, "tolerance": 0.5`)
+const fine = coarse.replace(`"coarse_step": 20`, `"coarse_step": 10`)
+
+const fine_summary = """
+  Nothing is left to refine.
+  Runs: 7 of a budget of 20
+  Samples: 1 matching, 6 contradicting, 0 with no answer
+  Resolved regions: 0 matches, 4 ruled_out
+  Unresolved regions: 2 boundary, 0 failed_run, 0 unfinished
+  Matching samples: within speed 50, grip 0.7, reaction 1
+  Not ruled out: within speed 45 to 55, grip 0.7, reaction 1
+  Caution: a match can hide between samples, in ruled-out regions as wide as speed 10. Check with smaller steps.
+
+  """
+
+const coarse_summary = """
+  Nothing is left to refine.
+  Runs: 3 of a budget of 20
+  Samples: 0 matching, 3 contradicting, 0 with no answer
+  Resolved regions: 0 matches, 2 ruled_out
+  Unresolved regions: 0 boundary, 0 failed_run, 0 unfinished
+  Matching samples: none
+  Not ruled out: none
+  Caution: a match can hide between samples, in ruled-out regions as wide as speed 20. Check with smaller steps.
+  Reused from earlier sweeps: 3 of 3 runs
+
+  """
+
+const fit_warning =
+  "Warning: earlier answers fit in ruled-out regions, within speed 50, grip 0.7, reaction 1.\n"
+
+fn name_warning(count: Int) -> Text {
+  "Warning: {count} of the reused runs came from a simulator with another name,"
+    + " given in the journal.\n"
+}
+
+fn expect_summary(source: Str, program: Str, options: Str, stdout: Str) {
+  write_file("study.json", source)
+  expect run_command("study.json --simulator {program} {options}") == CommandResult { stdout }
+}
+
+// The folder first has a fine sweep with ./sh. The names ./sh and ././sh are of the same file.
+fn after_fine_sweep(scene: fn()) {
+  scenarios.run(main.main, autostart: false, files: [("sh", "a shell")], () => {
+    for program in ["./sh", "././sh"] {
+      for at, skid in [10, 12, 14, 13, 12, 11, 10, 9, 8, 7] {
+        script = Script { steps: [:stdout("\{\"skid\": {skid}}\n")] }
+        Exec.register(program, script, ["{40 + 5 * at}"])
+      }
+
+      Exec.register(program, Script { steps: [:sleep(30s)] }, ["90"])
+    }
+
+    expect_summary(fine, "./sh", "--out first", fine_summary)
+    scene()
+  })
+}
+
+test "answers from a simulator with another name are reused, with a warning" {
+  after_fine_sweep(() => {
+    summary = coarse_summary + name_warning(3) + fit_warning
+    expect_summary(coarse, "././sh", "--out fifth --reuse first", summary)
+  })
+}
+
+test "the same script beside another model doesn't rule out a match without a warning" {
+  files: List<(Str, [u8])> = [("dry/run", "./model"), ("wet/run", "./model")]
+  scenarios.run(main.main, autostart: false, files: files, () => {
+    Exec.register("dry/run", Script { steps: [:stdout(`{"skid": 9}`)] })
+    Exec.register("wet/run", Script { steps: [:stdout(`{"skid": 14}`)] })
+    write_file("study.json", coarse)
+    expect run_command("study.json --simulator dry/run --out first").exit_code == 0
+    expect_summary(
+      coarse,
+      "wet/run",
+      "--out second --reuse first",
+      coarse_summary + name_warning(3),
+    )
+  })
+}
+
+test "an older line with no name has its folder's name for the simulator" {
+  after_fine_sweep(() => {
+    all_reused = fine_summary + "Reused from earlier sweeps: 7 of 7 runs\n"
+    expect_summary(fine, "././sh", "--out older --reuse first", all_reused + name_warning(7))
+    journal = read_file("older/journal.jsonl") else panic("it's missing")
+    write_file("older/journal.jsonl", journal.replace(`,"program":"./sh"`, ""))
+    expect_summary(fine, "././sh", "--out same --reuse older", all_reused)
+    expect_summary(fine, "./sh", "--out other --reuse older", all_reused + name_warning(7))
+  })
+}
