@@ -86,7 +86,9 @@
   else that they printed counts. Of those that agree, the first folder's first one is reused.
 - An earlier journal's line is skipped if it isn't whole JSON with all of a closing line's fields, or
   is a `reused` one with no `ran`. One that lacks only its line break is read.
-- The summary's count of reused answers comes after the caution's place, then any warning about earlier
-  answers, and last any warning about the simulator's file.
+- The summary's count of reused answers comes after the caution's place. Any warnings follow: about
+  another name, then about earlier answers that fit, and last about the simulator's file.
+- An older `reused` line with no `program` has the name in its own folder's simulator.json. Of answers that
+  agree, only the one that's reused has its name compared with today's.
 - Only a missing summary counts as a killed sweep. A folder whose summary can't be read is refused.
 - Earlier folders are read once, before the first run. A link in place of one of their files is refused.

@@ -63,6 +63,12 @@ evidence, and counts as the point's first attempt and one run of the budget. A p
 its earlier runs failed, hung or never ended, or if their answers differ. An answer is ignored if it
 lacks a measurement, or printed more than the new `max_output_bytes`.
 
+A simulator may have moved, so its answers are reused whatever it was called. But two simulators can
+also share one script, which runs the model beside it. So the summary counts the reused runs that were
+made under any name but today's `--simulator`, character for character. The exit code is unaffected.
+
+    Warning: 3 of the reused runs came from a simulator with another name, given in the journal.
+
 Earlier answers that aren't reused change no region. But if some fit the new evidence in a region
 that's ruled out, or on its border, the summary gives the box around them. Sweep that with smaller steps.
 
@@ -74,8 +80,9 @@ today's differ or either is null, or if that summary warns that the simulator's 
 inside one. What their answers printed is held in memory, so a journal of 1 GB needs about that much.
 
 **Reuse trusts the earlier journal, and can't notice a change in the simulator's data or libraries.**
-Nor can it notice that the simulator's file changed during a sweep that was killed, if it has since been
-put back. If in doubt, sweep without `--reuse`.
+The same name doesn't prove the same simulator: `./run` may be in another folder, or beside a model that
+has changed. Nor can it notice that the simulator's file changed during a sweep that was killed, if it has
+since been put back. If in doubt, sweep without `--reuse`.
 
 ## The study
 [example/study.json](example/study.json) is a complete one. Its numbers are in the simulator's units,
@@ -105,7 +112,7 @@ failed run. Copies run at once in the same working folder, so they mustn't share
 | unresolved.csv | Regions that are a `boundary` (their samples disagree, down to the fine steps), have a `failed_run` (down to the fine steps, or with no answer at all), or are `unfinished` (they need more runs). |
 | resolved.csv | Regions that are `matches` (every sample fits) or `ruled_out` (every sample misses the same measurement on the same side). |
 | runs.csv | Every run, with its simulated values and why it contradicts or failed. |
-| journal.jsonl | The start and end of each run as it happened, with what it printed. A reused answer has one line, `reused`, whose `ran` is when the original run ended. It survives a kill. |
+| journal.jsonl | The start and end of each run as it happened, with what it printed. A reused answer has one line, `reused`, whose `ran` is when the original run ended, and whose `program` is the simulator's name in the sweep that made that run. It survives a kill. |
 | simulator.json | The `program` as it was given, and its file's `sha256`. That's null if the name has no slash or the file can't be read. |
 | study.json, summary.txt | A copy of the input, and what was printed. Without summary.txt, the sweep was cut off before it saved its reports. |
 

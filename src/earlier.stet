@@ -15,6 +15,8 @@ pub fn Judged.outcome(self) -> Outcome { :answered(@readings) }
 data Known { first: Judged, is_disputed: Bool }
 
 pub type Earlier {
+  // Today's name for the simulator.
+  pub readonly program: Text,
   known: Map<Place, Known> = Map(),
   // Where any answer fits today's evidence, even one that's disputed.
   fitting: Set<Place> = Set(),
@@ -44,7 +46,7 @@ spec fn all_give(taken: [Judged], place: Place, readings: [Reading]) -> Bool {
   }
 }
 
-pub fn Earlier.new() -> Earlier { Earlier {} }
+pub fn Earlier.new(program: Str) -> Earlier { Earlier { program } }
 
 pub fn Earlier.add(edit self, study: Study, answer: Answer) {
   claim @taken

@@ -53,11 +53,12 @@ pub const box_study = """
 
 // An answer at a speed of line_study.
 pub fn answer_at(speed: Amount, output: Str, errors: Str = "") -> Answer {
-  Answer { place: Place { speed, grip: 0.7, reaction: 1 }, ran: Moment.epoch(), output, errors }
+  place = Place { speed, grip: 0.7, reaction: 1 }
+  Answer { place, ran: Moment.epoch(), program: "sim", output, errors }
 }
 
 pub fn earlier_with(given: Study, answers: [Answer]) -> Earlier {
-  var found = Earlier.new()
+  var found = Earlier.new("sim")
   for each_answer in answers { found.add(given, each_answer) }
   found
 }

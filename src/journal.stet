@@ -18,11 +18,12 @@ data Entry is Json {
   why: Text? = none,
   stdout: Text? = none,
   stderr: Text? = none,
-  ran: Moment? = none,  // For an answer that's reused, this is when its run ended.
+  ran: Moment? = none,    // For an answer that's reused, this is when its run ended,
+  program: Text? = none,  // and this is the simulator's name in the sweep that made the run.
 }
 
-// What a clean run printed, and when it ended.
-pub data Answer { place: Place, ran: Moment, output: Text, errors: Text }
+// What a clean run printed, when it ended, and what its own sweep called the simulator.
+pub data Answer { place: Place, ran: Moment, program: Text, output: Text, errors: Text }
 
 // The file stays open, so that running out of descriptors can't keep a run off the record.
 pub type Journal { file: io.File }
@@ -63,11 +64,11 @@ pub fn Journal.note_reuse(self, scenario: Scenario, answer: Answer) {
   }
 
   claim before Journal.append(_, line) {
-    line.stdout == answer.output and line.stderr == answer.errors
+    line.stdout == answer.output and line.stderr == answer.errors and line.program == answer.program
   }
 
-  start = entry("reused", scenario, 1)
-  @append(Entry { ..start, stdout: answer.output, stderr: answer.errors, ran: answer.ran })
+  Answer { ran, program, output, errors, .. } = answer
+  @append(Entry { ..entry("reused", scenario, 1), stdout: output, stderr: errors, ran, program })
 }
 
 spec fn names_run(line: Entry, scenario: Scenario, attempt: Int) -> Bool {
@@ -107,20 +108,24 @@ fn Journal.ends_mid_line(self) -> Bool {
   size > 0 and @file.read_exact(size - 1, 1) != "\n"
 }
 
-// Reads a line of an earlier sweep's journal. Returns none if it's damaged, or isn't of an answer.
-pub fn answer_in(line: [u8]) -> Answer? {
+// Reads a line in the journal of an earlier sweep, which called its simulator `own_program`.
+// Returns none if the line is damaged, or isn't of an answer.
+pub fn answer_in(line: [u8], own_program: Str) -> Answer? {
   claim if result is some(answer) {
-    json.decode<Entry>(line) returns noted and is_line_of(noted, answer)
+    json.decode<Entry>(line) returns noted and is_line_of(noted, own_program, answer)
   }
 
   claim every answer: Answer {
-    if json.decode<Entry>(line) returns noted and is_line_of(noted, answer) { result == answer }
+    if json.decode<Entry>(line) returns noted and is_line_of(noted, own_program, answer) {
+      result == answer
+    }
   }
 
   noted = json.decode<Entry>(line) catch _ { return none }
-  ran = match noted.event {
-    "matches" | "contradicts" => noted.time
-    "reused" => try noted.ran
+  (ran, program): (Moment, Text) = match noted.event {
+    "matches" | "contradicts" => (noted.time, own_program)
+    // An older journal doesn't name the program.
+    "reused" => (try noted.ran, noted.program else own_program)
     else => return none
   }
 
@@ -130,13 +135,18 @@ pub fn answer_in(line: [u8]) -> Answer? {
     reaction: try Amount.read(noted.reaction),
   }
 
-  Answer { place, ran, output: try noted.stdout, errors: try noted.stderr }
+  Answer { place, ran, program, output: try noted.stdout, errors: try noted.stderr }
 }
 
 // The line closes a run that gave this answer, or says that the answer was reused.
-spec fn is_line_of(line: Entry, answer: Answer) -> Bool {
+spec fn is_line_of(line: Entry, own_program: Str, answer: Answer) -> Bool {
   is_of_run = line.event == "matches" or line.event == "contradicts"
   ((is_of_run and line.time == answer.ran) or (line.event == "reused" and line.ran == answer.ran))
+    and (if not is_of_run and line.program is some(program) {
+      program == answer.program
+    } else {
+      own_program == answer.program
+    })
     and Amount.read(line.speed) == answer.place.speed
     and Amount.read(line.grip) == answer.place.grip
     and Amount.read(line.reaction) == answer.place.reaction

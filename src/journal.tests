@@ -56,7 +56,7 @@ test "whatever fails, each line that was saved survives a power cut" {
 }
 
 fn answers() -> List<Answer> {
-  io.read("journal").split('\n').filter_map(line => answer_in(line))
+  io.read("journal").split('\n').filter_map(line => answer_in(line, "./sim"))
 }
 
 test "an answer reads back with all that it printed" (output: Text, errors: Text) {
@@ -67,7 +67,7 @@ test "an answer reads back with all that it printed" (output: Text, errors: Text
   outcome = answer([each(:within, :too_low)])
   journal.note_end(at_speed(40), 2, Run { outcome, output, errors })
   place = Place { speed: 40, grip: 0.7, reaction: 1.5 }
-  expect answers() == [Answer { place, ran: Clock.now(), output, errors }]
+  expect answers() == [Answer { place, ran: Clock.now(), program: "./sim", output, errors }]
 }
 
 test "a run that didn't end cleanly is no answer, whatever it printed" {
@@ -78,23 +78,24 @@ test "a run that didn't end cleanly is no answer, whatever it printed" {
 }
 
 const reused_line = `{"time":"2027-01-06T10:00:00Z","event":"reused","speed":"52.5","grip":"0.7",`
-  + `"reaction":"1","attempt":1,"stdout":"{}","stderr":"é","ran":"2027-01-05T09:00:01.000001Z"}`
+  + `"reaction":"1","attempt":1,"stdout":"{}","stderr":"é","ran":"2027-01-05T09:00:01.000001Z",`
+  + `"program":"old/sim"}`
 
 test "an answer that was reused keeps the time of its run" {
-  expect answer_in(reused_line)?.ran == time.parse("2027-01-05T09:00:01.000001Z")
+  expect answer_in(reused_line, "./sim")?.ran == time.parse("2027-01-05T09:00:01.000001Z")
 }
 
 test "an answer that's reused again gets the same line, with today's time" {
   sim.set_max_delay(0ms)
   journal = Journal.new(io.open_to_write("journal"))
   scenario = Scenario { speed: "52.5", grip: "0.7", reaction: "1" }
-  journal.note_reuse(scenario, answer_in(reused_line) else panic("it's an answer"))
+  journal.note_reuse(scenario, answer_in(reused_line, "./sim") else panic("it's an answer"))
   expect io.read_text("journal")
     == reused_line.replace("2027-01-06T10:00:00Z", "{Clock.now()}") + "\n"
 }
 
 test "a line that's cut short anywhere is no answer" {
-  expect answer_in(reused_line.bytes[..each(0..reused_line.size)]) is none
+  expect answer_in(reused_line.bytes[..each(0..reused_line.size)], "./sim") is none
 }
 
 test "a line with a field that's missing or unreadable is no answer" {
@@ -106,7 +107,8 @@ test "a line with a field that's missing or unreadable is no answer" {
     (`"52.5"`, `"52.5000001"`),
     (`"0.7"`, `"1e99"`),
     (`"2027-01-05T`, `"yesterday `),
+    (`"old/sim"`, "7"),
     (`"event"`, `"event":"failed","event"`),
   )
-  expect answer_in(reused_line.replace(good, bad)) is none
+  expect answer_in(reused_line.replace(good, bad), "./sim") is none
 }

@@ -16,7 +16,7 @@ pub fn read(folders: [cli.File], study: Study, today: Fingerprint) -> Earlier {
     add_folder.calls.size == folders.size and add_folder never failed
   }
 
-  var found = Earlier.new()
+  var found = Earlier.new(today.program)
   for folder in folders {
     add_folder(edit found, folder.path(), study, today) catch e {
       why = match e {
@@ -36,6 +36,11 @@ fn add_folder(edit found: Earlier, path: Path, study: Study, today: Fingerprint)
   claim before Earlier.add(_, _, _) { check_simulator(today: today) returned _ }
   claim before Earlier.add(_, _, answer) { last journal.answer_in returned line and line == answer }
 
+  // A run is put down to its own folder's simulator, and not to today's.
+  claim before journal.answer_in(_, own_program) {
+    last check_simulator(checked, _, _) returned _ and checked.program == own_program
+  }
+
   // The folder is opened once, so all three files are of the same sweep, even if it's renamed.
   folder = io.Folder.open_to_read(path)
   record = folder.read("simulator.json")
@@ -47,7 +52,7 @@ fn add_folder(edit found: Earlier, path: Path, study: Study, today: Fingerprint)
   summary_text = folder.read("summary.txt") catch io.Error { reason: :missing, .. } { [] }
   check_simulator(recorded, today, summary_text)
   folder.open("journal.jsonl").each_line(line => {
-    if journal.answer_in(line) is some(answer) { found.add(study, answer) }
+    if journal.answer_in(line, recorded.program) is some(answer) { found.add(study, answer) }
   })
 }
 

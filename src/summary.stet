@@ -38,8 +38,14 @@ pub fn describe(
   if caution(study, regions) is some(line) { text.add("{line}\n") }
   if earlier is some(found) {
     // A point is run only if it has no answer to reuse, as Sweep.run_point claims.
-    reused = samples.count(sample => found.reusable_at(study.place_at(sample.point)) is not none)
-    text.add("Reused from earlier sweeps: {reused} of {runs} runs\n")
+    reused = samples.filter_map(sample => found.reusable_at(study.place_at(sample.point)))
+    text.add("Reused from earlier sweeps: {reused.size} of {runs} runs\n")
+    renamed = reused.count(judged => judged.answer.program != found.program)
+    if renamed > 0 {
+      text.add("Warning: {renamed} of the reused runs came from a simulator with another name,")
+      text.add(" given in the journal.\n")
+    }
+
     if Bounds.around(found.fits_ruled_out(study, regions)) is some(box) {
       text.add("Warning: earlier answers fit in ruled-out regions, {describe_box(box)}.\n")
     }
