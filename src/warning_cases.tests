@@ -98,3 +98,39 @@ test "an older line with no name has its folder's name for the simulator" {
     expect_summary(fine, "./sh", "--out other --reuse older", all_reused + name_warning(7))
   })
 }
+
+test "the warning about an earlier fit survives reuse, and a finer sweep reuses that answer" {
+  after_fine_sweep(() => {
+    expect_summary(coarse, "./sh", "--out second --reuse first", coarse_summary + fit_warning)
+    expect_summary(coarse, "./sh", "--out third --reuse second", coarse_summary + fit_warning)
+    summary = fine_summary + "Reused from earlier sweeps: 4 of 7 runs\n"
+    expect_summary(fine, "./sh", "--out fourth --reuse third", summary)
+  })
+}
+
+test "an answer that was kept still has its simulator's name" {
+  after_fine_sweep(() => {
+    warnings = name_warning(3) + fit_warning
+    expect_summary(coarse, "././sh", "--out fifth --reuse first", coarse_summary + warnings)
+    ending = "Reused from earlier sweeps: 4 of 7 runs\n" + name_warning(4)
+    expect_summary(fine, "././sh", "--out sixth --reuse fifth", fine_summary + ending)
+
+    // Speed 90 really outlasts the timeout, among answers that are reused.
+    wide = fine
+      .replace(`"to": 80`, `"to": 90`)
+      .replace(`"timeout_seconds": 30`, `"timeout_seconds": 1, "attempts": 2`)
+    summary = """
+      Nothing is left to refine, but some simulations failed.
+      Runs: 10 of a budget of 20
+      Samples: 1 matching, 7 contradicting, 1 with no answer
+      Resolved regions: 0 matches, 5 ruled_out
+      Unresolved regions: 2 boundary, 1 failed_run, 0 unfinished
+      Matching samples: within speed 50, grip 0.7, reaction 1
+      Not ruled out: within speed 45 to 90, grip 0.7, reaction 1
+      Caution: a match can hide between samples, in ruled-out regions as wide as speed 10. Check with smaller steps.
+      Reused from earlier sweeps: 7 of 10 runs
+
+      """
+    expect_summary(wide, "./sh", "--out seventh --jobs 4 --reuse sixth", summary + name_warning(3))
+  })
+}
