@@ -1,6 +1,7 @@
 // Generates chains of sweeps that reuse each other, and checks their warnings against what really
 // happened. Each run prints which simulator made it, so the truth doesn't rest on the journal's
 // word.
+import csv
 import exec { Script }
 import json { Json }
 import server/scenarios { read_file, run_command, write_file }
@@ -14,8 +15,15 @@ const names: List<Text> = ["dry/run", "./dry/run", "wet/run"]
 
 type Choice = Size where it < 3
 
-// One sweep in a chain. It reuses the sweep before it, after any others that it names.
-data Link { name: Choice, step: Choice, evidence: Choice, drift: Choice, others: [Choice?; 2] }
+// One sweep in a chain. It reuses all the sweeps before it, apart from those that it skips.
+data Link {
+  name: Choice = 0,
+  step: Choice = 0,
+  evidence: Choice = 0,
+  drift: Choice = 0,
+  skips: [Bool; 3] = [false; 3],
+  is_newest_first: Bool = false,
+}
 
 type Chain = List<Link> where it.size <= 4
 
@@ -48,7 +56,7 @@ fn Link.sweep(self, folder: Str, earlier: [Text]) -> List<Text> {
   result.stdout.lines().filter(line => line.starts_with("Warning")).map(line => copy line)
 }
 
-data Line is Json { event: Text, program: Text?, stderr: Text }
+data Line is Json { event: Text, speed: Text, program: Text?, stdout: Text, stderr: Text }
 
 fn Line.maker(self) -> Str { @stderr.cut(' ').0 }
 
@@ -59,24 +67,56 @@ fn lines_in(folder: Str) -> List<Line> {
 }
 
 fn check_names(link: Link, folder: Str, warnings: [Text]) {
-  reused = lines_in(folder).filter(line => line.event == "reused")
-  for line in reused { expect line.program == line.maker() }
+  lines = lines_in(folder)
+  for line in lines.filter(line => line.event is "reused" | "kept") {
+    expect line.program == line.maker()
+  }
 
-  count = reused.count(line => line.maker() != link.program())
+  count = lines.count(line => line.event == "reused" and line.maker() != link.program())
   warning = "Warning: {count} of the reused runs came from a simulator with another name,"
     + " given in the journal."
   expect warnings.count(line => line.contains("another name")) == min(count, 1)
   if count > 0 { expect warnings[0] == warning }
 }
 
+fn number(text: Str) -> F64 { text.to_float() else panic("it's a number") }
+
+// This tells one run from every other, wherever its answer has been copied to.
+fn Line.run(self) -> Text { "{@speed}: {@stdout} from {@stderr}" }
+
+// The journal keeps each earlier answer that fits where this sweep rules out, once, and no other.
+fn check_kept(link: Link, folder: Str, earlier: [Text], warnings: [Text]) {
+  resolved = csv.rows(read_file("{folder}/resolved.csv") else panic("it's missing"), ',')
+  ruled_out = resolved.filter(row => row[6] == "ruled_out")
+  overruled = earlier.flat_map(name => lines_in(name)).filter(line => {
+    skid = json.parse(line.stdout).at("skid").float()
+    (skid - F64(link.measured())).abs() <= 0.5
+      and ruled_out.any(row => number(row[0]) <= number(line.speed) <= number(row[1]))
+  })
+
+  kept = lines_in(folder).filter(line => line.event == "kept")
+  expect kept.map(line => line.run()).sorted()
+    == Set.of(overruled.map(line => line.run())).keys().sorted()
+  expect warnings.any(line => line.contains("earlier answers fit")) == not overruled.is_empty()
+}
+
 fn check_chain(chain: [Link]) {
   files: List<(Str, [u8])> = [("dry/run", "./model"), ("wet/run", "./model")]
   scenarios.run(main.main, autostart: false, files: files, () => {
     for at, link in chain {
-      named = link.others.filter_map(other => other).map(other => Int(other)) + [at - 1]
-      earlier = named.filter(other => 0 <= other < at).map(other => "sweep{other}")
-      warnings = link.sweep("sweep{at}", earlier)
-      check_names(link, "sweep{at}", warnings)
+      var earlier = List<Text>()
+      for other in 0..at {
+        if not link.skips[other] { earlier.push("sweep{other}") }
+      }
+
+      if link.is_newest_first { earlier.reverse() }
+      folder = "sweep{at}"
+      warnings = link.sweep(folder, earlier)
+
+      // Repeating a sweep from its own results alone loses no warning.
+      expect link.sweep("repeat{at}", [folder]) == warnings
+      check_names(link, folder, warnings)
+      check_kept(link, folder, earlier, warnings)
     }
   })
 }
@@ -84,4 +124,11 @@ fn check_chain(chain: [Link]) {
 test "the warnings about reuse tell the truth, however long the chain of sweeps" (chain: Chain) {
   set_time_limit(120s)
   check_chain(chain)
+}
+
+test "answers that fit are kept though they dispute each other, or come by two routes" {
+  fine = Link { step: 2 }
+  afresh = Link { ..fine, name: 2, drift: each(0, 1, 2), skips: [true; 3] }
+  coarse = Link { evidence: each(0, 1, 2), is_newest_first: each(false, true) }
+  check_chain([fine, afresh, coarse, coarse])
 }
