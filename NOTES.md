@@ -29,6 +29,7 @@
     if there were no such field.
 17. Reusing other points' answers never turns a run that would answer into a hang. A run that really
     outlasts the timeout is still hung.
+18. A warning about reuse survives later reuse, while it applies.
 
 ## Other rules
 - A cell is judged by all the samples on its border as well as its corners, so a neighbor's sample can
@@ -85,10 +86,12 @@
 - Earlier answers differ if a measurement's number is written differently, as 14 and 14.0 are. Nothing
   else that they printed counts. Of those that agree, the first folder's first one is reused.
 - An earlier journal's line is skipped if it isn't whole JSON with all of a closing line's fields, or
-  is a `reused` one with no `ran`. One that lacks only its line break is read.
+  is a `reused` or `kept` one with no `ran`. One that lacks only its line break is read.
 - The summary's count of reused answers comes after the caution's place. Any warnings follow: about
   another name, then about earlier answers that fit, and last about the simulator's file.
 - An older `reused` line with no `program` has the name in its own folder's simulator.json. Of answers that
   agree, only the one that's reused has its name compared with today's.
+- `kept` lines come after the last run and before the reports, even after a signal. Each run that fits gets
+  one, however many folders have it. An answer that disputes it, and doesn't fit, isn't kept.
 - Only a missing summary counts as a killed sweep. A folder whose summary can't be read is refused.
 - Earlier folders are read once, before the first run. A link in place of one of their files is refused.

@@ -74,6 +74,9 @@ that's ruled out, or on its border, the summary gives the box around them. Sweep
 
     Warning: earlier answers fit in ruled-out regions, within speed 50 to 52.5, grip 0.7, reaction 1.
 
+The journal keeps those answers, so a sweep that reuses only these results can still reuse them or warn of
+them. **Other unused answers aren't passed on, so it's safest to name every older folder.**
+
 The sweep is refused if an earlier journal.jsonl or simulator.json can't be read, if that checksum and
 today's differ or either is null, or if that summary warns that the simulator's file changed. So give
 `--simulator` a name with a slash, such as `./sim`. Earlier folders are only read, and `--out` can't be
@@ -112,7 +115,7 @@ failed run. Copies run at once in the same working folder, so they mustn't share
 | unresolved.csv | Regions that are a `boundary` (their samples disagree, down to the fine steps), have a `failed_run` (down to the fine steps, or with no answer at all), or are `unfinished` (they need more runs). |
 | resolved.csv | Regions that are `matches` (every sample fits) or `ruled_out` (every sample misses the same measurement on the same side). |
 | runs.csv | Every run, with its simulated values and why it contradicts or failed. |
-| journal.jsonl | The start and end of each run as it happened, with what it printed. A reused answer has one line, `reused`, whose `ran` is when the original run ended, and whose `program` is the simulator's name in the sweep that made that run. It survives a kill. |
+| journal.jsonl | The start and end of each run as it happened, with what it printed. A reused answer has one line, `reused`, whose `ran` is when the original run ended, and whose `program` is the simulator's name in the sweep that made that run. An earlier answer that fits in a ruled-out region has the same line with the event `kept`, and isn't a run. The journal survives a kill. |
 | simulator.json | The `program` as it was given, and its file's `sha256`. That's null if the name has no slash or the file can't be read. |
 | study.json, summary.txt | A copy of the input, and what was printed. Without summary.txt, the sweep was cut off before it saved its reports. |
 

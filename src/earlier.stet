@@ -7,19 +7,20 @@ import ./samples { Outcome }
 import ./study { Place, Study }
 
 // An earlier answer, and how it compares with today's evidence.
-pub data Judged { answer: Answer, readings: List<Reading> }
+pub data Judged { answer: Frozen<Answer>, readings: List<Reading> }
 
 pub fn Judged.outcome(self) -> Outcome { :answered(@readings) }
 
-// Only the first answer at a place keeps what it printed, since no other is ever reused.
+// No answer at a place but the first is ever reused.
 data Known { first: Judged, is_disputed: Bool }
 
 pub type Earlier {
   // Today's name for the simulator.
   pub readonly program: Text,
   known: Map<Place, Known> = Map(),
-  // Where any answer fits today's evidence, even one that's disputed.
-  fitting: Set<Place> = Set(),
+  // The answers that fit today's evidence, even if they're disputed. One run may be in many
+  // folders.
+  fitting: Set<Frozen<Answer>> = Set(),
   // Every answer that wasn't ignored, in the order in which they were read.
   pub readonly taken: ProofOnly<List<Judged>> = proof_only([]),
 }
@@ -32,11 +33,11 @@ pub type Earlier {
     known.is_disputed == not all_give(@taken, place, known.first.readings)
   }
 
-  claim every place: Place { @fitting.has(place) == any_fits(@taken, place) }
+  claim every answer: Frozen<Answer> { @fitting.has(answer) == is_fit(@taken, answer) }
 
-spec fn any_fits(taken: [Judged], place: Place) -> Bool {
+spec fn is_fit(taken: [Judged], answer: Frozen<Answer>) -> Bool {
   any judged in taken {
-    judged.answer.place == place and every reading in judged.readings { reading.side is :within }
+    judged.answer == answer and every reading in judged.readings { reading.side is :within }
   }
 }
 
@@ -54,7 +55,7 @@ pub fn Earlier.add(edit self, study: Study, answer: Answer) {
 
   judged = judge(study, answer) else return
   @taken = proof_only(@taken + [judged])
-  if judged.outcome().matches() { _ = @fitting.add(answer.place) }
+  if judged.outcome().matches() { _ = @fitting.add(judged.answer) }
   if edit @known.get(answer.place) is some(known) {
     if judged.readings != known.first.readings { known.is_disputed = true }
   } else {
@@ -70,12 +71,13 @@ fn judge(study: Study, answer: Answer) -> Judged? {
       and evidence.compare(study.evidence, answer.output) succeeds)
 
   claim if result is some(judged) {
-    judged.answer == answer and evidence.compare(study.evidence, answer.output) == judged.readings
+    judged.answer.value == answer
+      and evidence.compare(study.evidence, answer.output) == judged.readings
   }
 
   if max(answer.output.size, answer.errors.size) > study.max_output_bytes { return none }
   readings = evidence.compare(study.evidence, answer.output) catch _ { return none }
-  Judged { answer, readings }
+  Judged { answer: Frozen.of(answer), readings }
 }
 
 // Returns the first answer at this very place, unless another one there differs from it.
@@ -92,16 +94,29 @@ pub fn Earlier.reusable_at(self, place: Place) -> read Judged? {
   if known.is_disputed { none } else { known.first }
 }
 
-// Returns the places where an earlier answer fits, in a ruled-out region or on its border. None of
-// those was reused, since no region with a sample that fits is ruled out.
-pub fn Earlier.fits_ruled_out(self, study: Study, regions: [Region]) -> List<Place> {
-  claim every place: Place {
-    result.has(place)
-      == (any_fits(@taken, place) and any region in regions {
-        region.verdict is :ruled_out and is_within(place, Bounds.of_cell(study, region.cell))
+// Returns each earlier answer that fits, in a ruled-out region or on its border. None of those was
+// reused, since no region with a sample that fits is ruled out.
+pub fn Earlier.fits_ruled_out(self, study: Study, regions: [Region]) -> List<Frozen<Answer>> {
+  claim every answer: Frozen<Answer> {
+    result.has(answer)
+      == (is_fit(@taken, answer) and any region in regions {
+        region.verdict is :ruled_out and is_within(answer.place, Bounds.of_cell(study, region.cell))
       })
   }
 
   ruled_out = regions.filter(region => region.verdict is :ruled_out)
-  places_within(ruled_out.map(region => Bounds.of_cell(study, region.cell)), @fitting.keys())
+  boxes = ruled_out.map(region => Bounds.of_cell(study, region.cell))
+  fitting = @fitting.keys()
+  places = Set.of(places_within(boxes, fitting.map(answer => answer.place)))
+  prove every answer in fitting {
+    places.has(answer.place) == any box in boxes { is_within(answer.place, box) }
+  }
+
+  prove every answer in fitting {
+    places.has(answer.place) == any region in regions {
+      region.verdict is :ruled_out and is_within(answer.place, Bounds.of_cell(study, region.cell))
+    }
+  }
+
+  fitting.filter(answer => places.has(answer.place))
 }

@@ -32,12 +32,13 @@ test "an answer that lacks a number, or printed too much, doesn't even dispute a
   )
   at_the_limit = answer_at(60, `{"skid": 12}`.pad_end(30), errors: "é".repeat(15))
   expect reusable([ignored]) is none
-  expect reusable([ignored, at_the_limit, ignored])?.answer == at_the_limit
+  expect reusable([ignored, at_the_limit, ignored])?.answer.value == at_the_limit
 }
 
 test "of answers that agree on the evidence, the first is reused" {
   first = answer_at(60, `{"skid": 12, "rest": 1}`)
-  expect reusable([first, answer_at(60, `{"rest":2,"skid":12}`, errors: "slow")])?.answer == first
+  expect reusable([first, answer_at(60, `{"rest":2,"skid":12}`, errors: "slow")])?.answer.value
+    == first
 }
 
 test "none is reused if one differs as written, wherever it comes" {

@@ -1,6 +1,6 @@
-// A line of JSON for the start and the end of every run, and one for every answer that's reused, in
-// the order in which they happened. Each is on the disk before the sweep goes on, so the journal
-// survives a kill or a power cut.
+// A line of JSON for the start and the end of every run, and one for every answer that's reused or
+// kept, in the order in which they happened. Each is on the disk before the sweep goes on, so the
+// journal survives a kill or a power cut.
 import io
 import json { Json }
 import tasks
@@ -18,7 +18,7 @@ data Entry is Json {
   why: Text? = none,
   stdout: Text? = none,
   stderr: Text? = none,
-  ran: Moment? = none,    // For an answer that's reused, this is when its run ended,
+  ran: Moment? = none,    // For an earlier answer, this is when its run ended,
   program: Text? = none,  // and this is the simulator's name in the sweep that made the run.
 }
 
@@ -60,15 +60,43 @@ pub fn Journal.note_reuse(self, scenario: Scenario, answer: Answer) {
   claim if succeeds { Journal.append returned _ }
   claim Journal.append.calls.size <= 1
   claim before Journal.append(_, line) {
-    line.event == "reused" and line.ran == answer.ran and names_run(line, scenario, 1)
+    line.event == "reused" and names_run(line, scenario, 1) and passes_on(line, answer)
   }
 
-  claim before Journal.append(_, line) {
-    line.stdout == answer.output and line.stderr == answer.errors and line.program == answer.program
+  @append(entry_of_answer("reused", scenario, answer))
+}
+
+// Passes on earlier answers that weren't reused. There may be 100,000, so they share one sync.
+pub fn Journal.note_kept(self, answers: [Frozen<Answer>]) {
+  claim if succeeds {
+    every answer in answers {
+      any Journal.write(_, line) returned _ {
+        line.event == "kept"
+          and names_run(line, answer.place.scenario(), 1)
+          and passes_on(line, answer.value)
+      }
+    }
   }
 
-  Answer { ran, program, output, errors, .. } = answer
-  @append(Entry { ..entry("reused", scenario, 1), stdout: output, stderr: errors, ran, program })
+  claim if succeeds {
+    after Journal.write(_, _) returned _ { io.File.sync returned _ }
+  }
+
+  if answers.is_empty() { return }
+  tasks.uncanceled(forever, () => {
+    for answer in answers {
+      @write(entry_of_answer("kept", answer.place.scenario(), answer.value))
+    }
+
+    @file.sync()
+  })
+}
+
+spec fn passes_on(line: Entry, answer: Answer) -> Bool {
+  line.ran == answer.ran
+    and line.program == answer.program
+    and line.stdout == answer.output
+    and line.stderr == answer.errors
 }
 
 spec fn names_run(line: Entry, scenario: Scenario, attempt: Int) -> Bool {
@@ -83,6 +111,11 @@ fn entry(event: Str, scenario: Scenario, attempt: Int) -> Entry {
   Entry { time: Clock.now(), event, speed, grip, reaction, attempt }
 }
 
+fn entry_of_answer(event: Str, scenario: Scenario, answer: Answer) -> Entry {
+  Answer { ran, program, output, errors, .. } = answer
+  Entry { ..entry(event, scenario, 1), stdout: output, stderr: errors, ran, program }
+}
+
 // This also works in a task that's been canceled, since a run that was stopped is still a run.
 fn Journal.append(self, line: Entry) {
   // The whole line is written, and then synced.
@@ -95,10 +128,14 @@ fn Journal.append(self, line: Entry) {
   }
 
   tasks.uncanceled(forever, () => {
-    if @ends_mid_line() { @file.add("\n") }
-    @file.add("{json.encode(line)}\n")
+    @write(line)
     @file.sync()
   })
+}
+
+fn Journal.write(self, line: Entry) {
+  if @ends_mid_line() { @file.add("\n") }
+  @file.add("{json.encode(line)}\n")
 }
 
 // A write that failed may have left part of a line. The runs that were under way still add theirs,
@@ -125,7 +162,7 @@ pub fn answer_in(line: [u8], own_program: Str) -> Answer? {
   (ran, program): (Moment, Text) = match noted.event {
     "matches" | "contradicts" => (noted.time, own_program)
     // An older journal doesn't name the program.
-    "reused" => (try noted.ran, noted.program else own_program)
+    "reused" | "kept" => (try noted.ran, noted.program else own_program)
     else => return none
   }
 
@@ -138,11 +175,12 @@ pub fn answer_in(line: [u8], own_program: Str) -> Answer? {
   Answer { place, ran, program, output: try noted.stdout, errors: try noted.stderr }
 }
 
-// The line closes a run that gave this answer, or says that the answer was reused.
+// The line closes a run that gave this answer, or says that the answer was reused or kept.
 spec fn is_line_of(line: Entry, own_program: Str, answer: Answer) -> Bool {
   is_of_run = line.event == "matches" or line.event == "contradicts"
-  ((is_of_run and line.time == answer.ran) or (line.event == "reused" and line.ran == answer.ran))
-    and (if not is_of_run and line.program is some(program) {
+  is_passed_on = line.event == "reused" or line.event == "kept"
+  ((is_of_run and line.time == answer.ran) or (is_passed_on and line.ran == answer.ran))
+    and (if is_passed_on and line.program is some(program) {
       program == answer.program
     } else {
       own_program == answer.program

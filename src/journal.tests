@@ -94,6 +94,16 @@ test "an answer that's reused again gets the same line, with today's time" {
     == reused_line.replace("2027-01-06T10:00:00Z", "{Clock.now()}") + "\n"
 }
 
+test "a kept answer has a reused line's other fields, and reads back after a power cut" {
+  sim.set_max_delay(0ms)
+  journal = Journal.new(io.open_to_write("journal"))
+  kept = answer_in(reused_line, "./sim") else panic("it's an answer")
+  journal.note_kept([Frozen.of(kept), Frozen.of(kept)])
+  line = reused_line.replace("2027-01-06T10:00:00Z", "{Clock.now()}").replace("reused", "kept")
+  Disk.restart(0)
+  expect io.read_text("journal") == "{line}\n{line}\n" and answers() == [kept, kept]
+}
+
 test "a line that's cut short anywhere is no answer" {
   expect answer_in(reused_line.bytes[..each(0..reused_line.size)], "./sim") is none
 }

@@ -22,14 +22,17 @@ claim never uses simulator.launch except [sweep.Sweep.run_once]
 claim never uses sweep.Sweep.run_once except [sweep.Sweep.run]
 
 // Nothing else adds a line to the journal.
+claim never uses journal.Journal.write except [journal.Journal.append, journal.Journal.note_kept]
 claim never uses journal.Journal.append except [sweep.Sweep.run_once, journal.Journal.note_reuse]
 claim never uses journal.Journal.note_reuse except [sweep.Sweep.run]
+claim never uses journal.Journal.note_kept except [save_reports]
 
 // Once a sweep has begun, it writes only through what it opened then. By the time it ends, the name
 // of its folder may belong to another sweep. Only the simulator's file is read again by its name.
 claim never uses files except [
   prepare,
   journal.Journal.append,
+  journal.Journal.note_kept,
   io.Folder.save,
   simulator.launch,
   fingerprint.Fingerprint.has_changed,
@@ -126,9 +129,17 @@ fn save_reports(
   ending: Ending,
   has_simulator_changed: Bool,
 ) -> Text {
+  // No report is saved until the journal has what a later sweep needs to repeat the warning.
+  claim before io.Folder.save(_) {
+    if work.earlier is some(found) {
+      Journal.note_kept(answers: found.fits_ruled_out(work.study, progress.regions())) returned _
+    }
+  }
+
   given = work.study
   samples = progress.samples()
   regions = progress.regions()
+  if work.earlier is some(found) { work.journal.note_kept(found.fits_ruled_out(given, regions)) }
   resolved = regions.filter(region => region.verdict.is_resolved)
   unresolved = regions.filter(region => not region.verdict.is_resolved)
   out.save("runs.csv", tables.runs(given, samples))

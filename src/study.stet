@@ -96,7 +96,9 @@ pub fn Study.place_at(self, point: Point) -> Place {
   }
 }
 
-pub fn Study.scenario_at(self, point: Point) -> Scenario {
-  Place { speed, grip, reaction } = @place_at(point)
+pub fn Study.scenario_at(self, point: Point) -> Scenario { @place_at(point).scenario() }
+
+pub fn Place.scenario(self) -> Scenario {
+  Place { speed, grip, reaction } = self
   Scenario { speed: amount_text(speed), grip: amount_text(grip), reaction: amount_text(reaction) }
 }

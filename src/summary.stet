@@ -46,7 +46,8 @@ pub fn describe(
       text.add(" given in the journal.\n")
     }
 
-    if Bounds.around(found.fits_ruled_out(study, regions)) is some(box) {
+    fits = found.fits_ruled_out(study, regions)
+    if Bounds.around(fits.map(answer => answer.place)) is some(box) {
       text.add("Warning: earlier answers fit in ruled-out regions, {describe_box(box)}.\n")
     }
   }

@@ -286,7 +286,7 @@ fn Sweep.run_point(self, point: Point, attempts: Attempts) -> Sample {
   }
 
   claim before Journal.note_reuse(_, scenario, answer) {
-    scenario == @study.scenario_at(point) and @reusable_at(point)?.answer == answer
+    scenario == @study.scenario_at(point) and @reusable_at(point)?.answer.value == answer
   }
 
   claim if succeeds {
@@ -302,7 +302,7 @@ fn Sweep.run_point(self, point: Point, attempts: Attempts) -> Sample {
 
   scenario = @study.scenario_at(point)
   if @reusable_at(point) is some(judged) {
-    @journal.note_reuse(scenario, judged.answer)
+    @journal.note_reuse(scenario, judged.answer.value)
     return Sample { point, outcome: judged.outcome() }
   }
 

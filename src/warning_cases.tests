@@ -134,3 +134,13 @@ test "an answer that was kept still has its simulator's name" {
     expect_summary(wide, "./sh", "--out seventh --jobs 4 --reuse sixth", summary + name_warning(3))
   })
 }
+
+test "whatever fails, a warning that's printed can be had again from the same results" {
+  set_time_limit(120s)
+  after_fine_sweep(() => {
+    write_file("study.json", coarse)
+    shaky = simulate(() => run_command("study.json --simulator ./sh --out shaky --reuse first"))
+    if not shaky.stdout.ends_with(fit_warning) { return }
+    expect_summary(coarse, "./sh", "--out again --reuse shaky", coarse_summary + fit_warning)
+  })
+}
