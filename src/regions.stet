@@ -149,7 +149,17 @@ fn survey_cell(cell: Cell, coarse: Steps, nearby: [Sample]) -> List<Region> {
   }
 
   samples = nearby.filter(sample => cell.contains(sample.point))
-  if cell.can_split(coarse) { return survey_parts(cell.split(coarse), coarse, samples) }
+  match examine(cell, coarse, samples) {
+    :whole(region) => [region]
+    :split(parts) => survey_parts(parts, coarse, samples)
+  }
+}
+
+type Finding = whole(Region) | split(List<Cell>)
+
+// Given the samples in a cell, says whether it's one region, or has parts to survey.
+fn examine(cell: Cell, coarse: Steps, samples: [Sample]) -> Finding {
+  if cell.can_split(coarse) { return :split(cell.split(coarse)) }
 
   has_dispute = disagree(samples)
   must_split = cell.can_split(fine) and (has_dispute or only_some_answered(samples))
@@ -161,12 +171,13 @@ fn survey_cell(cell: Cell, coarse: Steps, nearby: [Sample]) -> List<Region> {
 
   wanted = needed.filter(point => not samples.any(sample => sample.point == point))
   if not wanted.is_empty() {
-    return [Region { cell, verdict: :unfinished, wanted, can_wait: must_split and not has_dispute }]
+    can_wait = must_split and not has_dispute
+    return :whole(Region { cell, verdict: :unfinished, wanted, can_wait })
   }
 
-  if must_split { return survey_parts(cell.split(fine), coarse, samples) }
+  if must_split { return :split(cell.split(fine)) }
 
-  [Region { cell, verdict: judge(samples) }]
+  :whole(Region { cell, verdict: judge(samples) })
 }
 
 fn survey_parts(parts: [Cell], coarse: Steps, samples: [Sample]) -> List<Region> {
