@@ -168,3 +168,37 @@ test "a point that hangs for good doesn't cost the match that's running beside i
     expect_summary(source, summary, jobs: 2)
   })
 }
+
+test "a thin band of failed runs is followed until the budget runs out" {
+  scenarios.run(main.main, autostart: false, () => {
+    for speed in 40..=72 {
+      for grip in 1..=33 {
+        script = if speed - grip == 39 { crash } else { skid_of(speed - grip) }
+        Exec.register("sh", script, ["{speed}", "{grip}"])
+      }
+    }
+
+    source = """
+      \{
+        "speed": \{"from": 40, "to": 72, "coarse_step": 16, "fine_step": 1},
+        "grip": \{"from": 1, "to": 33, "coarse_step": 16, "fine_step": 1},
+        "reaction": \{"from": 1, "to": 1, "coarse_step": 0.1, "fine_step": 0.1},
+        "evidence": [\{"name": "skid", "measured": 60, "tolerance": 1}],
+        "budget": 250,
+        "timeout_seconds": 5
+      }
+      """
+    summary = """
+      The budget ran out with regions still to refine.
+      Runs: 250 of a budget of 250
+      Samples: 36 matching, 199 contradicting, 15 with no answer
+      Resolved regions: 11 matches, 101 ruled_out
+      Unresolved regions: 44 boundary, 0 failed_run, 40 unfinished
+      Matching samples: within speed 60 to 72, grip 1 to 13, reaction 1
+      Not ruled out: within speed 40 to 72, grip 1 to 33, reaction 1
+      Caution: a match can hide between samples, in ruled-out regions as wide as speed 8, grip 8. Check with smaller steps.
+
+      """
+    expect_summary(source, summary, jobs: 8)
+  })
+}

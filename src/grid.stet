@@ -91,13 +91,20 @@ pub fn Cell.corners(self) -> List<Point> {
   corners
 }
 
+pub fn Cell.extent(self) -> Int { @speed.width() + @grip.width() + @reaction.width() }
+
 pub fn Cell.can_split(self, steps: Steps) -> Bool {
   @speed.width() > steps.speed or @grip.width() > steps.grip or @reaction.width() > steps.reaction
 }
 
 // Halves the cell along every axis on which it's wider than one step.
 pub fn Cell.split(self, steps: Steps) -> List<Cell> {
+  claim 1 <= result.size <= 8
   claim every part in result { is_part_of(part, self) }
+  claim if @can_split(steps) {
+    every part in result { part.extent() < @extent() }
+  }
+
   claim every point: Point {
     if is_inside(point, self) {
       any part in result { is_inside(point, part) }

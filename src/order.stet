@@ -20,6 +20,13 @@ spec fn has_enough(terms: Terms, made: [Sample]) -> Bool {
   terms.enough_matches is some(enough) and match_count(made) >= enough
 }
 
+// A round depends only on the samples so far, and not on how the surveyor came by them. No real
+// list is too long for points_wanted_by.
+spec fn round_after(grid: Grid, made: [Sample]) -> [Point] {
+  due = due_among(regions_for(grid, made))
+  if due.size <= Size.max_items() { points_wanted_by(due) } else { [] }
+}
+
 // The points that are to be run after `made`, in order. A new round begins when one is used up.
 spec fn queue(grid: Grid, made: [Sample]) -> [Point] {
   if made.size > 0 {
@@ -27,7 +34,7 @@ spec fn queue(grid: Grid, made: [Sample]) -> [Point] {
     if earlier.size > 1 { return earlier[1..] }
   }
 
-  next_round(grid, made)
+  round_after(grid, made)
 }
 
 // The point was tried until it stopped hanging or had no attempts left, and no more than that.
@@ -116,7 +123,7 @@ pub spec fn Plan.is_on_course(self) -> Bool {
   made = @sampled.values()
   is_start_of_sweep(@terms(), made)
     and queue(@grid, made)
-      == if @waiting().is_empty() { next_round(@grid, made) } else { @waiting() }
+      == if @waiting().is_empty() { round_after(@grid, made) } else { @waiting() }
 }
 
 // This many more matches wouldn't be more than enough.
@@ -153,7 +160,9 @@ proof fn batch_is_one_at_a_time(terms: Terms, made: [Sample], samples: [Sample],
   claim unspent(terms, made) - count * attempts <= unspent(terms, so_far) <= unspent(terms, made)
   claim match_count(so_far) <= match_count(made) + count
   claim if count < waiting.size { queue(terms.grid, so_far) == waiting[count..] }
-  claim if count == waiting.size > 0 { queue(terms.grid, so_far) == next_round(terms.grid, so_far) }
+  claim if count == waiting.size > 0 {
+    queue(terms.grid, so_far) == round_after(terms.grid, so_far)
+  }
 
   decreases count
 

@@ -6,8 +6,8 @@
 // The sweep therefore makes exactly the runs that it would make one at a time (see order.stet).
 part order
 
-import ./grid { Cell, Grid, Point, has_no_repeats }
-import ./regions { Region, survey }
+import ./grid { Grid, Point, has_no_repeats }
+import ./regions { Region, Surveyor, due_among, regions_for, survey }
 import ./samples { Outcome, Sample, has_full_fit }
 
 pub type Attempts = Size where it >= 1
@@ -25,12 +25,14 @@ pub type Plan {
   matched: Size = 0,
   // In the order in which they were chosen.
   pub readonly sampled: Map<Point, Sample> = Map(),
+  surveyor: Surveyor,
   // The points that the latest survey asked for. The first `done` have had their turn.
   round: List<Point> = [],
   done: Size = 0,
 }
   claim @spent <= @budget
   claim every point, sample in @sampled { sample.point == point }
+  claim @surveyor.grid == @grid and @surveyor.samples() == @sampled.values()
   claim @done <= @round.size
   claim every at in @done..@round.size { not @sampled.has(@round[at]) }
   claim has_no_repeats(@round)
@@ -50,7 +52,7 @@ pub fn Plan.new(
 ) -> Plan {
   claim result.is_on_course()
 
-  Plan { grid, budget, attempts, enough_matches }
+  Plan { grid, budget, attempts, enough_matches, surveyor: Surveyor.new(grid) }
 }
 
 pub fn Plan.samples(self) -> List<Sample> { @sampled.values() }
@@ -81,6 +83,10 @@ pub fn Plan.next_batch(edit self) -> Batch? {
     is_whole_sweep(@terms(), @sampled.values())
   }
 
+  claim if result is none and @spent < @budget and @enough_matches != @matched {
+    every region in regions_for(@grid, @sampled.values()) { region.verdict is not :unfinished }
+  }
+
   claim if result is some(batch) {
     batch.points.size > 0
       and batch.points.is_prefix_of(@waiting())
@@ -90,7 +96,7 @@ pub fn Plan.next_batch(edit self) -> Batch? {
   runs_left = @budget - @spent
   if runs_left == 0 or @enough_matches == @matched { return none }
   if @waiting().is_empty() {
-    @round = next_round(@grid, @samples())
+    @round = next_round(edit @surveyor)
     @done = 0
   }
 
@@ -128,10 +134,12 @@ pub fn Plan.record(edit self, batch: Batch, samples: [Sample]) {
   spec start = self
   for at, sample in samples {
     invariant @sampled.values() == (old @sampled).values() + samples[..at]
+    invariant @surveyor.grid == @grid and @surveyor.samples() == @sampled.values()
     invariant @matched == old @matched + match_count(samples[..at])
     invariant every later in at..samples.size { not @sampled.has(samples[later].point) }
 
     @sampled[sample.point] = sample
+    @surveyor.add(sample)
     @spent += sample.run_count()
     if sample.matches() { @matched += 1 }
   }
@@ -142,7 +150,12 @@ pub fn Plan.record(edit self, batch: Batch, samples: [Sample]) {
   }
 }
 
-fn next_round(grid: Grid, samples: [Sample]) -> List<Point> {
+fn next_round(edit surveyor: Surveyor) -> List<Point> {
+  spec samples = (old surveyor).samples()
+  spec regions = regions_for(old surveyor.grid, samples)
+
+  claim surveyor.grid == old surveyor.grid and surveyor.samples() == samples
+  claim result == round_after(surveyor.grid, samples)
   claim has_no_repeats(result)
   claim every point in result {
     every sample in samples { sample.point != point }
@@ -150,17 +163,15 @@ fn next_round(grid: Grid, samples: [Sample]) -> List<Point> {
 
   // A round has all the points that the regions which are due want, and no others.
   claim every point: Point {
-    result.has(point) == any region in survey(grid, samples) {
-      is_due(region, survey(grid, samples)) and region.wanted.has(point)
-    }
+    result.has(point) == any region in due_among(regions) { region.wanted.has(point) }
   }
 
   // No region waits for good.
   claim if result.is_empty() {
-    every region in survey(grid, samples) { region.verdict is not :unfinished }
+    every region in regions { region.verdict is not :unfinished }
   }
 
-  points_wanted_by(due_regions(survey(grid, samples)))
+  points_wanted_by(surveyor.due_regions())
 }
 
 // The largest cells come first, so a budget that runs out leaves the smallest ones unfinished.
@@ -172,28 +183,5 @@ fn points_wanted_by(due: [Region]) -> List<Point> {
 
   claim if any region in due { region.wanted.size > 0 } { result.size > 0 }
 
-  Set.of(due.sorted_by(region => -extent(region.cell)).flat_map(region => region.wanted)).keys()
-}
-
-fn due_regions(surveyed: [Region]) -> List<Region> {
-  claim every region in result { surveyed.has(region) and is_due(region, surveyed) }
-  claim every region in surveyed {
-    if is_due(region, surveyed) { result.has(region) }
-  }
-
-  claim if any region in surveyed { region.verdict is :unfinished } { result.size > 0 }
-
-  can_all_wait = surveyed.all(region => region.verdict is not :unfinished or region.can_wait)
-  surveyed.filter(region => region.verdict is :unfinished and (can_all_wait or not region.can_wait))
-}
-
-// A region that can wait is taken only if no other kind needs a run.
-spec fn is_due(region: Region, surveyed: [Region]) -> Bool {
-  region.verdict is :unfinished
-    and (not region.can_wait
-      or every other in surveyed { other.verdict is not :unfinished or other.can_wait })
-}
-
-fn extent(cell: Cell) -> Int {
-  cell.speed.width() + cell.grip.width() + cell.reaction.width()
+  Set.of(due.sorted_by(region => -region.cell.extent()).flat_map(region => region.wanted)).keys()
 }

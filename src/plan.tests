@@ -1,5 +1,5 @@
 import ./evidence { Side }
-import ./grid { Steps, fine }
+import ./grid { Cell, Steps, fine }
 import ./helpers { answer, grid_to, point }
 import ./regions { Verdict }
 import ./samples { Outcome, disagree }
@@ -156,7 +156,8 @@ test "the runs that a study's budget has to cover are just those of the first ro
     coarse: Steps { speed: steps.0, grip: steps.1, reaction: steps.2 },
   }
 
-  first_round = next_round(grid, [])
+  var surveyor = Surveyor.new(grid)
+  first_round = next_round(edit surveyor)
   expect grid.coarse_point_count() == first_round.size
   for place in first_round {
     expect place.speed % steps.0 == 0 or place.speed == last.0

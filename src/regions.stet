@@ -1,8 +1,7 @@
 // Divides the ranges into regions, and says what the samples show about each.
 //
-// The regions follow from the samples alone. Nothing remembers which cells were split earlier, so
-// nothing can depend on the order in which the samples came.
-part steady
+// The regions follow from the samples alone, so nothing can depend on the order in which they came.
+part steady, surveyor
 
 import ./evidence { Side }
 import ./grid {
@@ -107,12 +106,75 @@ spec fn wants_only_new_points(region: Region, samples: [Sample]) -> Bool {
   }
 }
 
+// An unfinished region has a point to run, so the sweep gets on.
+pub spec fn asks_for_new_points(region: Region, samples: [Sample]) -> Bool {
+  wants_only_new_points(region, samples)
+    and (region.verdict is not :unfinished or region.wanted.size > 0)
+}
+
 spec fn covers(regions: [Region], cell: Cell) -> Bool {
   every point: Point {
     if is_inside(point, cell) {
       any region in regions { is_inside(point, region.cell) }
     }
   }
+}
+
+// The regions that these samples give. `survey` works them out afresh, and a Surveyor keeps track.
+pub spec fn regions_for(grid: Grid, samples: [Sample]) -> [Region] {
+  regions_in(grid.whole, grid.coarse, samples)
+}
+
+spec fn regions_in(cell: Cell, coarse: Steps, nearby: [Sample]) -> [Region] {
+  decreases (cell.extent(), 0)
+
+  samples = inside(nearby, cell)
+  if is_split(cell, coarse, samples) {
+    return regions_across(parts_of(cell, coarse), coarse, samples)
+  }
+
+  if samples.size <= Size.max_items() and as_region(cell, coarse, samples) is some(region) {
+    [region]
+  } else {
+    []
+  }
+}
+
+spec fn regions_across(parts: [Cell], coarse: Steps, samples: [Sample]) -> [Region] {
+  decreases (greatest_extent(parts), parts.size)
+
+  last = parts.last() else return []
+  regions_across(parts[..parts.size - 1], coarse, samples) + regions_in(last, coarse, samples)
+}
+
+spec fn greatest_extent(cells: [Cell]) -> Int {
+  claim result >= 0
+  claim cells.size == 0 or any cell in cells { cell.extent() == result }
+
+  last = cells.last() else return 0
+  max(greatest_extent(cells[..cells.size - 1]), last.extent())
+}
+
+spec fn inside(samples: [Sample], cell: Cell) -> [Sample] {
+  samples.filter(sample => cell.contains(sample.point))
+}
+
+spec fn is_split(cell: Cell, coarse: Steps, samples: [Sample]) -> Bool {
+  cell.can_split(coarse)
+    or (cell.can_split(fine) and calls_for_split(cell, samples) and every part in cell.split(fine) {
+      every point: Point {
+        if is_corner(point, part) {
+          any sample in samples { sample.point == point }
+        }
+      }
+    })
+}
+
+// The regions that have the next round. One that can wait is taken only if no other kind needs a
+// run.
+pub spec fn due_among(regions: [Region]) -> [Region] {
+  can_all_wait = every region in regions { region.verdict is not :unfinished or region.can_wait }
+  regions.filter(region => region.verdict is :unfinished and (can_all_wait or not region.can_wait))
 }
 
 pub fn survey(grid: Grid, samples: [Sample]) -> List<Region> {
@@ -125,6 +187,7 @@ pub fn survey(grid: Grid, samples: [Sample]) -> List<Region> {
   claim every region in result { is_refined(region, grid.coarse, samples) }
   claim every region in result { waits_its_turn(region, samples) }
   claim covers(result, grid.whole)
+  claim result == regions_for(grid, samples)
 
   survey_cell(grid.whole, grid.coarse, samples)
 }
@@ -139,6 +202,7 @@ fn survey_cell(cell: Cell, coarse: Steps, nearby: [Sample]) -> List<Region> {
   claim every region in result { is_refined(region, coarse, nearby) }
   claim every region in result { waits_its_turn(region, nearby) }
   claim covers(result, cell)
+  claim result == regions_in(cell, coarse, nearby)
 
   // Within the coarse grid, no run is spent inside a cell whose samples all have answers that
   // agree, or one that has no answer at all.
@@ -149,17 +213,23 @@ fn survey_cell(cell: Cell, coarse: Steps, nearby: [Sample]) -> List<Region> {
   }
 
   samples = nearby.filter(sample => cell.contains(sample.point))
-  match examine(cell, coarse, samples) {
-    :whole(region) => [region]
-    :split(parts) => survey_parts(parts, coarse, samples)
-  }
+  if as_region(cell, coarse, samples) is some(region) { return [region] }
+  survey_parts(parts_of(cell, coarse), coarse, samples)
 }
 
-type Finding = whole(Region) | split(List<Cell>)
+// A cell is cut along the coarse grid's lines, until none crosses it.
+fn parts_of(cell: Cell, coarse: Steps) -> List<Cell> {
+  cell.split(if cell.can_split(coarse) { coarse } else { fine })
+}
 
-// Given the samples in a cell, says whether it's one region, or has parts to survey.
-fn examine(cell: Cell, coarse: Steps, samples: [Sample]) -> Finding {
-  if cell.can_split(coarse) { return :split(cell.split(coarse)) }
+// Given the samples in a cell, returns its one region, or none if its parts are to be surveyed.
+fn as_region(cell: Cell, coarse: Steps, samples: [Sample]) -> Region? {
+  spec are_inside = every sample in samples { is_inside(sample.point, cell) }
+
+  claim if are_inside { (result is none) == is_split(cell, coarse, samples) }
+  claim if result is some(region) { region.cell == cell and asks_for_new_points(region, samples) }
+
+  if cell.can_split(coarse) { return none }
 
   has_dispute = disagree(samples)
   must_split = cell.can_split(fine) and (has_dispute or only_some_answered(samples))
@@ -172,12 +242,10 @@ fn examine(cell: Cell, coarse: Steps, samples: [Sample]) -> Finding {
   wanted = needed.filter(point => not samples.any(sample => sample.point == point))
   if not wanted.is_empty() {
     can_wait = must_split and not has_dispute
-    return :whole(Region { cell, verdict: :unfinished, wanted, can_wait })
+    return Region { cell, verdict: :unfinished, wanted, can_wait }
   }
 
-  if must_split { return :split(cell.split(fine)) }
-
-  :whole(Region { cell, verdict: judge(samples) })
+  if must_split { none } else { Region { cell, verdict: judge(samples) } }
 }
 
 fn survey_parts(parts: [Cell], coarse: Steps, samples: [Sample]) -> List<Region> {
@@ -194,9 +262,14 @@ fn survey_parts(parts: [Cell], coarse: Steps, samples: [Sample]) -> List<Region>
   claim every region in result { is_refined(region, coarse, samples) }
   claim every region in result { waits_its_turn(region, samples) }
   claim every part in parts { covers(result, part) }
+  claim result == regions_across(parts, coarse, samples)
 
   var regions = List<Region>()
-  for part in parts { regions.append(survey_cell(part, coarse, samples)) }
+  for at, part in parts {
+    invariant regions == regions_across(parts[..at], coarse, samples)
+
+    regions.append(survey_cell(part, coarse, samples))
+  }
 
   regions
 }
