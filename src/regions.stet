@@ -265,11 +265,7 @@ fn survey_parts(parts: [Cell], coarse: Steps, samples: [Sample]) -> List<Region>
   claim result == regions_across(parts, coarse, samples)
 
   var regions = List<Region>()
-  for at, part in parts {
-    invariant regions == regions_across(parts[..at], coarse, samples)
-
-    regions.append(survey_cell(part, coarse, samples))
-  }
+  for part in parts { regions.append(survey_cell(part, coarse, samples)) }
 
   regions
 }

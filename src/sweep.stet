@@ -147,6 +147,12 @@ fn Sweep.run_batch(self, batch: Batch) -> List<Sample> {
   reused = @run_points(batch.points.filter(point => @can_reuse(point)), batch.attempts)
   launched = @run_points(batch.points.filter(point => not @can_reuse(point)), batch.attempts)
   made = @in_order(batch.points, reused, launched)
+
+  // This keeps the proof that no point is skipped from needing a long search.
+  prove if is_stopped never returned true {
+    every slot in made { slot is some(sample) and is_settled(sample, batch.attempts) }
+  }
+
   proof keeps_points_apart(batch.points, made)
   made.filter_map(sample => sample)
 }
