@@ -1,9 +1,7 @@
 # Notes
 
 ## Open questions about the spec
-- **May `enough_matches` leave `--jobs` unused?** Any run may match, and a run that's begun has to be on
-  the record. So to make no run after the last match, and the same runs whatever `--jobs` is (rules 6, 7
-  and 14), no more points run at once than there are matches still to find. With 1, that's one at a time.
+None.
 
 ## Rules that must always hold
 1. A failed simulation never rules a scenario out, and nor does one that was never run.

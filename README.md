@@ -24,6 +24,16 @@ failed, with 1 if it had to give up, couldn't write its reports or found that th
 changed, and with 2 if it refused its input. After Ctrl-C it reports the runs made so far, and then ends
 by that signal.
 
+## Unfinished sweeps
+**What an unfinished sweep rules out isn't final.** That's any sweep that ran out of budget, stopped at
+enough matches or was cut short. Refining a neighbor puts new samples on a ruled-out region's border, and
+those can reopen it. Give the example a skid of 17 ± 1.5 and a rest of 39 ± 1. A budget of 300 rules out
+speed 48 to 56, grip 0.6 to 0.7, reaction 1.6 to 1.8. With 3,000, the same steps find matches there.
+
+To finish a sweep, raise its `budget`, take out any `enough_matches`, and run it again with `--reuse`, as
+under [Continuing a sweep](#continuing-a-sweep). It's finished when the summary begins `Nothing is left to
+refine`.
+
 ## Stopping at enough matches
 To ask only whether something was possible at all, add a field such as `"enough_matches": 5` to the
 study. Points are taken in the usual order, and once that many samples match, no more runs are made, even
@@ -45,7 +55,9 @@ Here five.json is the example's study with the field added. A reused answer that
 other, and an earlier answer that isn't reused doesn't count.
 
 Since any run may match, no more simulators run at once than there are matches still to find. So with
-`"enough_matches": 1` they run one at a time, whatever `--jobs` is.
+`"enough_matches": 1` they run one at a time, whatever `--jobs` is. **That can cost all the time that it
+saves,** and more. The example's 238 runs, at most five at once, take longer than all 1,829 would on a
+machine that can run 64 at once.
 
 ## Continuing a sweep
 After a power cut, or to try a larger budget, other tolerances or smaller steps, name the earlier

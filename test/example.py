@@ -114,3 +114,16 @@ finished = contents("finished")
 for name in ["runs.csv", "matches.csv", "resolved.csv", "unresolved.csv"]:
     assert finished[name] == before[name], f"{name} differs once it's finished"
 assert finished["summary.txt"] == before["summary.txt"] + b"Reused from earlier sweeps: 238 of 1829 runs\n"
+
+# A spent budget rules out a region in which finishing the sweep finds matches, as README.md says.
+other = json.loads((EXAMPLE / "study.json").read_text())
+other["evidence"][0] |= {"measured": 17, "tolerance": 1.5}
+other["evidence"][1] |= {"measured": 39, "tolerance": 1}
+Path("short.json").write_text(json.dumps(other | {"budget": 300}))
+Path("ample.json").write_text(json.dumps(other))
+sweep("short", "16", study="short.json")
+sweep("ample", "16", "--reuse", "short", study="ample.json")
+short, ample = contents("short"), contents("ample")
+assert b"\n48,56,0.6,0.7,1.6,1.8,ruled_out" in short["resolved.csv"]
+assert ample["summary.txt"].startswith(b"Nothing is left to refine.\n")
+assert b",52,0.675,1.65," in ample["matches.csv"]
