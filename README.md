@@ -176,6 +176,8 @@ tested. So is what the CSV files and the summary say.
   point that hasn't been run.
 - The search around failed runs waits until no other cell needs a run. Then it takes all of its cells
   in one round.
+- Each round is chosen from the regions that all the samples so far give, though only the cells with new
+  samples are looked at again.
 
 **Runs,** in a sweep that gets as far as its reports. A sweep is *cut short* if a signal stops it, or a
 simulator can't start.
@@ -208,14 +210,18 @@ simulator can't start.
   saves no reports. A kill can still come between the two lines.
 - Both lines have the run's speed, grip, reaction time and attempt, and the closing one has what was
   read of its output. The word and the reason for how it ended are only tested.
-- An answer is reused only with a synced `reused` line, which has its point, what it printed and when
-  it ran. If that can't be written, the sweep saves no reports.
+- An answer is reused only with a synced `reused` line, which has its point, what it printed, when it
+  ran and its simulator's name. If that can't be written, the sweep saves no reports.
+- No report is saved until each earlier answer that fits in a ruled-out region has a synced `kept` line,
+  with the same fields. That it has just one, and that no other answer is kept, are only tested.
 
 **Reuse**
 - No answer is taken from a folder until its checksum has been found equal to today's and not null, and
   its summary to have no warning of a change. That those come from the right files is only tested.
-- A journal line is an answer just when it reads as a `matches`, `contradicts` or `reused` line, with a
-  point, both streams and the time of the run. That every line is looked at is only tested.
+- A journal line is an answer just when it reads as a `matches`, `contradicts`, `reused` or `kept` line,
+  with a point, both streams and the time of the run. That every line is looked at is only tested.
+- An answer's name for the simulator is the `program` of its `reused` or `kept` line, or else its own
+  folder's. Counting the runs with another name, and that warning, are only tested.
 - An answer is ignored just when it lacks a number for a measurement, or a stream is over the limit.
   The others are judged as a new run's output is.
 - Of the answers at one speed, grip and reaction time, the first is reused, just when they all give the
@@ -244,6 +250,10 @@ simulator can't start.
 - That the search around failed runs only adds runs after those that would be made without it.
 - That the CSV files with `--reuse` are a plain sweep's, and the summary's count of reused answers. The
   two are compared under generated hangs, crashes and budgets, and after disk faults and power cuts.
+- That the warnings about reuse survive later reuse. Generated chains of sweeps are compared with which
+  simulator really made each run, and each sweep is repeated from its own results alone.
+- That following a thin band costs about as much for each run as any other sweep. slow/thin_band.sh has a
+  larger case, to run by hand.
 - That no reused answer is recorded while a simulator runs, where it could hold up a quick run until
   its timeout.
 - Killing simulators that hang, signals, a results folder that's renamed during the sweep, and

@@ -134,6 +134,10 @@ fn Journal.append(self, line: Entry) {
 }
 
 fn Journal.write(self, line: Entry) {
+  claim if succeeds {
+    last io.File.add(_, bytes) returned _ and bytes == "{json.encode(line)}\n"
+  }
+
   if @ends_mid_line() { @file.add("\n") }
   @file.add("{json.encode(line)}\n")
 }
