@@ -1,39 +1,21 @@
 // The owner's cases, each with all that it prints.
 import exec { Script }
-import server/scenarios { CommandResult, run_command, write_file }
-import ./helpers { line_study }
-import ./main
+import server/scenarios
+import ./helpers { crash, narrow_study, skid_of, usual_skids }
+import ./machine { expect_summary, on_machine, script_skids, script_speed }
 
 with scenarios
 
-// The skids from 13.5 to 14.5 match.
-const narrow_study = line_study.replace(`12, "tolerance": 2.5`, `14, "tolerance": 0.5`)
-
-const crash = Script { code: 3 }
-
-fn skid_of(metres: Int, delay: Duration = 0s) -> Script {
-  Script { steps: [:sleep(delay), :stdout("\{\"skid\": {metres}}\n")] }
-}
-
-fn at_speed(speed: Int, script: Script) { Exec.register("sh", script, ["{speed}"]) }
-
-// Unless the scene says otherwise, the skid is a fifth of the speed.
-fn with_simulator(scene: fn()) {
-  scenarios.run(main.main, autostart: false, () => {
-    for speed in 40..=80 by 5 { at_speed(speed, skid_of(speed / 5)) }
+fn with_usual_skids(scene: fn()) {
+  on_machine([], () => {
+    script_skids("sh", usual_skids)
     scene()
   })
 }
 
-fn expect_summary(source: Str, stdout: Str, jobs: Int = 4) {
-  write_file("study.json", source)
-  expect run_command("study.json --simulator sh --out out --jobs {jobs}")
-    == CommandResult { stdout }
-}
-
 test "a crash between too short and too long doesn't hide the match" {
-  with_simulator(() => {
-    at_speed(60, crash)
+  with_usual_skids(() => {
+    script_speed("sh", 60, crash)
     summary = """
       Nothing is left to refine, but some simulations failed.
       Runs: 8 of a budget of 20
@@ -45,13 +27,13 @@ test "a crash between too short and too long doesn't hide the match" {
       Caution: a match can hide between samples, in ruled-out regions as wide as speed 10. Check with smaller steps.
 
       """
-    expect_summary(narrow_study, summary)
+    expect_summary(narrow_study, "--out out", summary, program: "sh")
   })
 }
 
 test "cells around a crash are unfinished if the budget runs out" {
-  with_simulator(() => {
-    at_speed(60, crash)
+  with_usual_skids(() => {
+    script_speed("sh", 60, crash)
     summary = """
       The budget ran out with regions still to refine.
       Runs: 6 of a budget of 6
@@ -63,13 +45,18 @@ test "cells around a crash are unfinished if the budget runs out" {
       Caution: a match can hide between samples, in ruled-out regions as wide as speed 10. Check with smaller steps.
 
       """
-    expect_summary(narrow_study.replace(`"budget": 20`, `"budget": 6`), summary)
+    expect_summary(
+      narrow_study.replace(`"budget": 20`, `"budget": 6`),
+      "--out out",
+      summary,
+      program: "sh",
+    )
   })
 }
 
 test "a cell with no answer at all isn't split" {
-  with_simulator(() => {
-    for speed in 60..=80 by 5 { at_speed(speed, crash) }
+  with_usual_skids(() => {
+    for speed in 60..=80 by 5 { script_speed("sh", speed, crash) }
     summary = """
       Nothing is left to refine, but some simulations failed.
       Runs: 5 of a budget of 20
@@ -81,14 +68,14 @@ test "a cell with no answer at all isn't split" {
       Caution: a match can hide between samples, in ruled-out regions as wide as speed 10. Check with smaller steps.
 
       """
-    expect_summary(narrow_study, summary)
+    expect_summary(narrow_study, "--out out", summary, program: "sh")
   })
 }
 
 test "a skid that peaks between samples is missed, with a caution" {
-  with_simulator(() => {
-    at_speed(75, skid_of(13))
-    at_speed(80, skid_of(12))
+  with_usual_skids(() => {
+    script_speed("sh", 75, skid_of(13))
+    script_speed("sh", 80, skid_of(12))
     summary = """
       Nothing is left to refine.
       Runs: 3 of a budget of 20
@@ -100,12 +87,12 @@ test "a skid that peaks between samples is missed, with a caution" {
       Caution: a match can hide between samples, in ruled-out regions as wide as speed 20. Check with smaller steps.
 
       """
-    expect_summary(narrow_study, summary)
+    expect_summary(narrow_study, "--out out", summary, program: "sh")
   })
 }
 
 test "the caution gives the widths of the regions, which may be less than the coarse steps" {
-  with_simulator(() => {
+  with_usual_skids(() => {
     source = """
       \{
         "speed": \{"from": 40, "to": 70, "coarse_step": 20, "fine_step": 5},
@@ -127,12 +114,12 @@ test "the caution gives the widths of the regions, which may be less than the co
       Caution: a match can hide between samples, in ruled-out regions as wide as speed 10, grip 0.2, reaction 0.2. Check with smaller steps.
 
       """
-    expect_summary(source, summary)
+    expect_summary(source, "--out out", summary, program: "sh")
   })
 }
 
 test "a study of a single point needs no caution" {
-  with_simulator(() => {
+  with_usual_skids(() => {
     summary = """
       Nothing is left to refine.
       Runs: 1 of a budget of 20
@@ -143,15 +130,20 @@ test "a study of a single point needs no caution" {
       Not ruled out: none
 
       """
-    expect_summary(narrow_study.replace(`"from": 40, "to": 80`, `"from": 60, "to": 60`), summary)
+    expect_summary(
+      narrow_study.replace(`"from": 40, "to": 80`, `"from": 60, "to": 60`),
+      "--out out",
+      summary,
+      program: "sh",
+    )
   })
 }
 
 test "a point that hangs for good doesn't cost the match that's running beside it" {
-  with_simulator(() => {
-    at_speed(40, Script { steps: [:sleep(30s)] })
-    at_speed(60, skid_of(12, 2s))
-    at_speed(80, skid_of(14, 2s))
+  with_usual_skids(() => {
+    script_speed("sh", 40, Script { steps: [:sleep(30s)] })
+    script_speed("sh", 60, skid_of(12, 2s))
+    script_speed("sh", 80, skid_of(14, 2s))
     source = narrow_study
       .replace(`"fine_step": 5`, `"fine_step": 20`)
       .replace(`"timeout_seconds": 30`, `"timeout_seconds": 3, "attempts": 1`)
@@ -165,15 +157,15 @@ test "a point that hangs for good doesn't cost the match that's running beside i
       Not ruled out: within speed 40 to 80, grip 0.7, reaction 1
 
       """
-    expect_summary(source, summary, jobs: 2)
+    expect_summary(source, "--out out --jobs 2", summary, program: "sh")
   })
 }
 
 test "a thin band of failed runs is followed until the budget runs out" {
-  scenarios.run(main.main, autostart: false, () => {
+  on_machine([], () => {
     for speed in 40..=72 {
       for grip in 1..=33 {
-        script = if speed - grip == 39 { crash } else { skid_of(speed - grip) }
+        script = if speed - grip == 39 { crash } else { skid_of(F64(speed - grip)) }
         Exec.register("sh", script, ["{speed}", "{grip}"])
       }
     }
@@ -199,6 +191,6 @@ test "a thin band of failed runs is followed until the budget runs out" {
       Caution: a match can hide between samples, in ruled-out regions as wide as speed 8, grip 8. Check with smaller steps.
 
       """
-    expect_summary(source, summary, jobs: 8)
+    expect_summary(source, "--out out --jobs 8", summary, program: "sh")
   })
 }

@@ -1,21 +1,14 @@
 // The owner's cases of enough_matches, each with all that it prints.
-import exec { Script }
-import server/scenarios { CommandResult, read_file, run_command, write_file }
-import ./helpers { line_study }
-import ./main
+import server/scenarios { read_file }
+import ./helpers { crash, narrow_study }
+import ./machine { expect_refusal, expect_summary, on_machine, script_skids, script_speed }
 
 with scenarios
 
-// The speeds 55, 60 and 65 match.
-const narrow_study = line_study.replace(`12, "tolerance": 2.5`, `14, "tolerance": 0.5`)
-
-fn with_simulator(scene: fn()) {
-  scenarios.run(main.main, autostart: false, files: [("sh", "a shell")], () => {
-    skids: [Str] = ["8", "10", "12", "13.6", "14", "14.4", "16", "18", "20"]
-    for at, skid in skids {
-      Exec.register("./sh", Script { steps: [:stdout("\{\"skid\": {skid}}\n")] }, ["{40 + 5 * at}"])
-    }
-
+// The speeds 55, 60 and 65 match narrow_study.
+fn with_three_matches(scene: fn()) {
+  on_machine([("sh", "a shell")], () => {
+    script_skids("./sh", [8, 10, 12, 13.6, 14, 14.4, 16, 18, 20])
     scene()
   })
 }
@@ -25,13 +18,10 @@ fn study_until(enough: Int, budget: Int = 20) -> Text {
 }
 
 // The owner's cases have 1 job or 4, and that's to make no difference.
-fn sweep(source: Str, options: Str = "--out out") -> CommandResult {
-  write_file("study.json", source)
-  run_command("study.json --simulator ./sh --jobs {each(1, 4)} {options}")
-}
+fn with_any_jobs(folders: Str) -> Text { "--jobs {each(1, 4)} {folders}" }
 
 test "a sweep stops in the coarse grid, is finished later, and then stops on reused answers" {
-  with_simulator(() => {
+  with_three_matches(() => {
     first = """
       Stopped at enough matches, with regions still to refine.
       Runs: 2 of a budget of 20
@@ -42,7 +32,7 @@ test "a sweep stops in the coarse grid, is finished later, and then stops on reu
       Not ruled out: within speed 40 to 80, grip 0.7, reaction 1
 
       """
-    expect sweep(study_until(1), "--out first") == CommandResult { stdout: first }
+    expect_summary(study_until(1), with_any_jobs("--out first"), first)
     expect Exec.calls.size == 2
 
     whole = """
@@ -57,7 +47,7 @@ test "a sweep stops in the coarse grid, is finished later, and then stops on reu
       Reused from earlier sweeps: 2 of 7 runs
 
       """
-    expect sweep(narrow_study, "--out whole --reuse first") == CommandResult { stdout: whole }
+    expect_summary(narrow_study, with_any_jobs("--out whole --reuse first"), whole)
 
     again = """
       Stopped at enough matches, with regions still to refine.
@@ -71,13 +61,13 @@ test "a sweep stops in the coarse grid, is finished later, and then stops on reu
       Reused from earlier sweeps: 6 of 6 runs
 
       """
-    expect sweep(study_until(2), "--out again --reuse whole") == CommandResult { stdout: again }
+    expect_summary(study_until(2), with_any_jobs("--out again --reuse whole"), again)
     expect Exec.calls.size == 7
   })
 }
 
 test "a sweep whose last match leaves nothing to refine says so" {
-  with_simulator(() => {
+  with_three_matches(() => {
     summary = """
       Nothing is left to refine.
       Runs: 7 of a budget of 20
@@ -89,12 +79,12 @@ test "a sweep whose last match leaves nothing to refine says so" {
       Caution: a match can hide between samples, in ruled-out regions as wide as speed 10. Check with smaller steps.
 
       """
-    expect sweep(study_until(3)) == CommandResult { stdout: summary }
+    expect_summary(study_until(3), with_any_jobs("--out out"), summary)
   })
 }
 
 test "if the last run spends the budget, the summary says whether there were enough matches" {
-  with_simulator(() => {
+  with_three_matches(() => {
     (enough, headline): (Int, Str) = each(
       (2, "Stopped at enough matches, with regions still to refine."),
       (3, "The budget ran out with regions still to refine."),
@@ -110,13 +100,13 @@ test "if the last run spends the budget, the summary says whether there were eno
       Caution: a match can hide between samples, in ruled-out regions as wide as speed 10. Check with smaller steps.
 
       """
-    expect sweep(study_until(enough, budget: 6)) == CommandResult { stdout: summary }
+    expect_summary(study_until(enough, budget: 6), with_any_jobs("--out out"), summary)
   })
 }
 
 test "the search around a crash stops at enough matches too" {
-  with_simulator(() => {
-    Exec.register("./sh", Script { code: 3 }, ["60"])
+  with_three_matches(() => {
+    script_speed("./sh", 60, crash)
     summary = """
       Stopped at enough matches, with regions still to refine.
       Runs: 6 of a budget of 20
@@ -128,16 +118,13 @@ test "the search around a crash stops at enough matches too" {
       Caution: a match can hide between samples, in ruled-out regions as wide as speed 10. Check with smaller steps.
 
       """
-    expect sweep(study_until(1)) == CommandResult { stdout: summary }
+    expect_summary(study_until(1), with_any_jobs("--out out"), summary)
   })
 }
 
 test "no matches can't be enough" {
-  with_simulator(() => {
-    refusal = sweep(study_until(0))
-    expect refusal.exit_code == 2
-      and refusal.stdout == ""
-      and refusal.stderr.contains("enough_matches")
+  with_three_matches(() => {
+    expect_refusal(study_until(0), with_any_jobs("--out out"), "enough_matches")
     expect Exec.calls.is_empty() and read_file("out/study.json") is none
   })
 }

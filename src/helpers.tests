@@ -1,3 +1,4 @@
+import exec { Script }
 import ./earlier { Earlier }
 import ./evidence { Amount, Reading, Side }
 import ./grid { Cell, Grid, Point, Span, Steps }
@@ -36,6 +37,9 @@ pub const line_study = """
   }
   """
 
+// Only the skids from 13.5 to 14.5 match.
+pub const narrow_study = line_study.replace(`12, "tolerance": 2.5`, `14, "tolerance": 0.5`)
+
 // No two axes have a value or a step in common, so a report that mixes them up is noticed.
 pub const box_study = """
   \{
@@ -50,6 +54,17 @@ pub const box_study = """
     "timeout_seconds": 30
   }
   """
+
+// The skid at each speed of line_study is a fifth of the speed. The speeds from 50 to 70 then match
+// that study, and only 70 matches narrow_study.
+pub const usual_skids: List<F64> = [8, 9, 10, 11, 12, 13, 14, 15, 16]
+
+pub const crash = Script { code: 3 }
+pub const hang = Script { steps: [:sleep(24h)] }
+
+pub fn skid_of(metres: F64, delay: Duration = 0s) -> Script {
+  Script { steps: [:sleep(delay), :stdout("\{\"skid\": {metres}}\n")] }
+}
 
 // An answer at a speed of line_study.
 pub fn answer_at(speed: Amount, output: Str, errors: Str = "") -> Answer {

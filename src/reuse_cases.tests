@@ -1,14 +1,11 @@
 // The owner's cases of reuse, each with all that it prints.
 import exec { Script }
 import json
-import server/scenarios { CommandResult, read_file, run_command, write_file }
-import ./helpers { line_study }
-import ./main
+import server/scenarios { read_file, write_file }
+import ./helpers { crash, line_study, narrow_study }
+import ./machine { expect_refusal, expect_summary, on_machine, script_speed }
 
 with scenarios
-
-// The skids from 13.5 to 14.5 match.
-const narrow_study = line_study.replace(`12, "tolerance": 2.5`, `14, "tolerance": 0.5`)
 
 const narrow_summary = """
   Nothing is left to refine.
@@ -28,18 +25,13 @@ fn output_of(skid: Str, rest: Str) -> Text { "\{\"skid\": {skid}, \"rest\": {res
 fn answer_only_at(speeds: [Int]) {
   for speed in 40..=80 by 5 {
     answer = Script { steps: [:stdout(output_of("{speed / 5}", "{speed - 20}"))] }
-    Exec.register("./sh", if speeds.has(speed) { answer } else { Script { code: 3 } }, ["{speed}"])
+    script_speed("./sh", speed, if speeds.has(speed) { answer } else { crash })
   }
 }
 
-fn sweep(source: Str, options: Str) -> CommandResult {
-  write_file("study.json", source)
-  run_command("study.json --simulator ./sh {options}")
-}
-
 // The folder first has a sweep that ran out of budget, and second has one that continued it.
-fn after_two_sweeps(scene: fn()) {
-  scenarios.run(main.main, autostart: false, files: [("sh", "a shell")], () => {
+fn after_continued_sweep(scene: fn()) {
+  on_machine([("sh", "a shell")], () => {
     answer_only_at([40, 60, 70, 80])
     summary = """
       The budget ran out with regions still to refine.
@@ -52,12 +44,14 @@ fn after_two_sweeps(scene: fn()) {
       Caution: a match can hide between samples, in ruled-out regions as wide as speed 20. Check with smaller steps.
 
       """
-    expect sweep(narrow_study.replace(`"budget": 20`, `"budget": 4`), "--out first")
-      == CommandResult { stdout: summary }
+    expect_summary(narrow_study.replace(`"budget": 20`, `"budget": 4`), "--out first", summary)
 
     answer_only_at([45, 50, 55, 65, 75])
-    expect sweep(narrow_study, "--out second --reuse first")
-      == CommandResult { stdout: narrow_summary + "Reused from earlier sweeps: 4 of 6 runs\n" }
+    expect_summary(
+      narrow_study,
+      "--out second --reuse first",
+      narrow_summary + "Reused from earlier sweeps: 4 of 6 runs\n",
+    )
     scene()
   })
 }
@@ -80,7 +74,7 @@ fn run_of(event: Str, speed: Str, output: Str, why: Text? = none) -> Text {
 }
 
 test "answers that were reused are reused again, on another grid and against other evidence" {
-  after_two_sweeps(() => {
+  after_continued_sweep(() => {
     answer_only_at([45, 50, 55])
     source = line_study
       .replace(`"from": 40, "to": 80, "coarse_step": 20`, `"from": 50, "to": 80, "coarse_step": 10`)
@@ -97,19 +91,18 @@ test "answers that were reused are reused again, on another grid and against oth
       Reused from earlier sweeps: 4 of 6 runs
 
       """
-    expect sweep(source, "--out third --reuse second") == CommandResult { stdout: summary }
+    expect_summary(source, "--out third --reuse second", summary)
 
     write_file(
       "third/summary.txt",
       summary + "Warning: the simulator's file changed during the sweep.\n",
     )
-    refusal = sweep(narrow_study, "--out eighth --reuse third")
-    expect refusal.exit_code == 2 and refusal.stdout == "" and refusal.stderr.contains("third")
+    expect_refusal(narrow_study, "--out eighth --reuse third", "third")
   })
 }
 
 test "a hang, a crash and a line that's cut short are no answers" {
-  after_two_sweeps(() => {
+  after_continued_sweep(() => {
     answer_only_at([45, 50, 55, 60, 70, 75, 80])
     journal = [
       run_of("contradicts", "40", output_of("8", "20")),
@@ -120,13 +113,16 @@ test "a hang, a crash and a line that's cut short are no answers" {
       run_of("contradicts", "75", output_of("15", "55")).cut_text("tradicts").0,
     ]
     write_file("first/journal.jsonl", journal.join(""))
-    expect sweep(narrow_study, "--out fourth --reuse first")
-      == CommandResult { stdout: narrow_summary + "Reused from earlier sweeps: 2 of 6 runs\n" }
+    expect_summary(
+      narrow_study,
+      "--out fourth --reuse first",
+      narrow_summary + "Reused from earlier sweeps: 2 of 6 runs\n",
+    )
   })
 }
 
 test "a point whose answers differ is run, but an answer with no skid is ignored" {
-  after_two_sweeps(() => {
+  after_continued_sweep(() => {
     answer_only_at([45, 50, 55, 60])
     journal = [
       run_of("contradicts", "40", output_of("8", "20")),
@@ -134,13 +130,16 @@ test "a point whose answers differ is run, but an answer with no skid is ignored
       run_of("contradicts", "80", "\{\"rest\": 60}\n"),
     ]
     write_file("first/journal.jsonl", journal.join(""))
-    expect sweep(narrow_study, "--out fifth --reuse first --reuse second")
-      == CommandResult { stdout: narrow_summary + "Reused from earlier sweeps: 5 of 6 runs\n" }
+    expect_summary(
+      narrow_study,
+      "--out fifth --reuse first --reuse second",
+      narrow_summary + "Reused from earlier sweeps: 5 of 6 runs\n",
+    )
   })
 }
 
 test "earlier answers that fit in ruled-out regions get a warning, even off the grid" {
-  after_two_sweeps(() => {
+  after_continued_sweep(() => {
     answer_only_at([45, 50, 55])
     journal = [
       run_of("matches", "50", output_of("14", "30")),
@@ -154,17 +153,19 @@ test "earlier answers that fit in ruled-out regions get a warning, even off the 
       Warning: earlier answers fit in ruled-out regions, within speed 50 to 52.5, grip 0.7, reaction 1.
 
       """
-    expect sweep(narrow_study, "--out sixth --reuse second --reuse first")
-      == CommandResult { stdout: narrow_summary + ending }
+    expect_summary(
+      narrow_study,
+      "--out sixth --reuse second --reuse first",
+      narrow_summary + ending,
+    )
   })
 }
 
 test "a folder with another checksum is refused" {
-  after_two_sweeps(() => {
+  after_continued_sweep(() => {
     checksum = "0123456789abcdef".repeat(4)
     write_file("first/simulator.json", "\{\"program\":\"./sh\",\"sha256\":\"{checksum}\"}\n")
-    refusal = sweep(narrow_study, "--out seventh --reuse second --reuse first")
-    expect refusal.exit_code == 2 and refusal.stdout == "" and refusal.stderr.contains("checksum")
+    expect_refusal(narrow_study, "--out seventh --reuse second --reuse first", "checksum")
     expect read_file("seventh/study.json") is none
   })
 }

@@ -1,14 +1,14 @@
 // The owner's cases of the warnings about reuse, each with all that it prints.
 import exec { Script }
-import server/scenarios { CommandResult, read_file, run_command, write_file }
-import ./helpers { line_study }
-import ./main
+import server/scenarios { run_command, write_file }
+import ./helpers { narrow_study, skid_of }
+import ./machine { expect_summary, on_machine, script_skids, script_speed, sweep_with, text_of }
 
 with scenarios
 
-// The skids from 13.5 to 14.5 match, which is just at speed 50. The coarse study misses that.
-const coarse = line_study.replace(`12, "tolerance": 2.5`, `14, "tolerance": 0.5`)
-const fine = coarse.replace(`"coarse_step": 20`, `"coarse_step": 10`)
+// Just speed 50 matches, and the coarse study misses that.
+const coarse = narrow_study
+const fine = narrow_study.replace(`"coarse_step": 20`, `"coarse_step": 10`)
 
 const fine_summary = """
   Nothing is left to refine.
@@ -43,24 +43,15 @@ fn name_warning(count: Int) -> Text {
     + " given in the journal.\n"
 }
 
-fn expect_summary(source: Str, program: Str, options: Str, stdout: Str) {
-  write_file("study.json", source)
-  expect run_command("study.json --simulator {program} {options}") == CommandResult { stdout }
-}
-
 // The folder first has a fine sweep with ./sh. The names ./sh and ././sh are of the same file.
 fn after_fine_sweep(scene: fn()) {
-  scenarios.run(main.main, autostart: false, files: [("sh", "a shell")], () => {
+  on_machine([("sh", "a shell")], () => {
     for program in ["./sh", "././sh"] {
-      for at, skid in [10, 12, 14, 13, 12, 11, 10, 9, 8, 7] {
-        script = Script { steps: [:stdout("\{\"skid\": {skid}}\n")] }
-        Exec.register(program, script, ["{40 + 5 * at}"])
-      }
-
-      Exec.register(program, Script { steps: [:sleep(30s)] }, ["90"])
+      script_skids(program, [10, 12, 14, 13, 12, 11, 10, 9, 8, 7])
+      script_speed(program, 90, Script { steps: [:sleep(30s)] })
     }
 
-    expect_summary(fine, "./sh", "--out first", fine_summary)
+    expect_summary(fine, "--out first", fine_summary)
     scene()
   })
 }
@@ -68,52 +59,56 @@ fn after_fine_sweep(scene: fn()) {
 test "answers from a simulator with another name are reused, with a warning" {
   after_fine_sweep(() => {
     summary = coarse_summary + name_warning(3) + fit_warning
-    expect_summary(coarse, "././sh", "--out fifth --reuse first", summary)
+    expect_summary(coarse, "--out fifth --reuse first", summary, program: "././sh")
   })
 }
 
 test "the same script beside another model doesn't rule out a match without a warning" {
-  files: List<(Str, [u8])> = [("dry/run", "./model"), ("wet/run", "./model")]
-  scenarios.run(main.main, autostart: false, files: files, () => {
-    Exec.register("dry/run", Script { steps: [:stdout(`{"skid": 9}`)] })
-    Exec.register("wet/run", Script { steps: [:stdout(`{"skid": 14}`)] })
-    write_file("study.json", coarse)
-    expect run_command("study.json --simulator dry/run --out first").exit_code == 0
-    expect_summary(
-      coarse,
-      "wet/run",
-      "--out second --reuse first",
-      coarse_summary + name_warning(3),
-    )
+  on_machine([("dry/run", "./model"), ("wet/run", "./model")], () => {
+    Exec.register("dry/run", skid_of(9))
+    Exec.register("wet/run", skid_of(14))
+    expect sweep_with(coarse, "--out first", program: "dry/run").exit_code == 0
+    summary = coarse_summary + name_warning(3)
+    expect_summary(coarse, "--out second --reuse first", summary, program: "wet/run")
   })
 }
 
 test "an older line with no name has its folder's name for the simulator" {
   after_fine_sweep(() => {
     all_reused = fine_summary + "Reused from earlier sweeps: 7 of 7 runs\n"
-    expect_summary(fine, "././sh", "--out older --reuse first", all_reused + name_warning(7))
-    journal = read_file("older/journal.jsonl") else panic("it's missing")
+    expect_summary(
+      fine,
+      "--out older --reuse first",
+      all_reused + name_warning(7),
+      program: "././sh",
+    )
+    journal = text_of("older/journal.jsonl")
     write_file("older/journal.jsonl", journal.replace(`,"program":"./sh"`, ""))
-    expect_summary(fine, "././sh", "--out same --reuse older", all_reused)
-    expect_summary(fine, "./sh", "--out other --reuse older", all_reused + name_warning(7))
+    expect_summary(fine, "--out same --reuse older", all_reused, program: "././sh")
+    expect_summary(fine, "--out other --reuse older", all_reused + name_warning(7))
   })
 }
 
 test "the warning about an earlier fit survives reuse, and a finer sweep reuses that answer" {
   after_fine_sweep(() => {
-    expect_summary(coarse, "./sh", "--out second --reuse first", coarse_summary + fit_warning)
-    expect_summary(coarse, "./sh", "--out third --reuse second", coarse_summary + fit_warning)
+    expect_summary(coarse, "--out second --reuse first", coarse_summary + fit_warning)
+    expect_summary(coarse, "--out third --reuse second", coarse_summary + fit_warning)
     summary = fine_summary + "Reused from earlier sweeps: 4 of 7 runs\n"
-    expect_summary(fine, "./sh", "--out fourth --reuse third", summary)
+    expect_summary(fine, "--out fourth --reuse third", summary)
   })
 }
 
 test "an answer that was kept still has its simulator's name" {
   after_fine_sweep(() => {
     warnings = name_warning(3) + fit_warning
-    expect_summary(coarse, "././sh", "--out fifth --reuse first", coarse_summary + warnings)
+    expect_summary(
+      coarse,
+      "--out fifth --reuse first",
+      coarse_summary + warnings,
+      program: "././sh",
+    )
     ending = "Reused from earlier sweeps: 4 of 7 runs\n" + name_warning(4)
-    expect_summary(fine, "././sh", "--out sixth --reuse fifth", fine_summary + ending)
+    expect_summary(fine, "--out sixth --reuse fifth", fine_summary + ending, program: "././sh")
 
     // Speed 90 really outlasts the timeout, among answers that are reused.
     wide = fine
@@ -131,7 +126,7 @@ test "an answer that was kept still has its simulator's name" {
       Reused from earlier sweeps: 7 of 10 runs
 
       """
-    expect_summary(wide, "./sh", "--out seventh --jobs 4 --reuse sixth", summary + name_warning(3))
+    expect_summary(wide, "--out seventh --jobs 4 --reuse sixth", summary + name_warning(3))
   })
 }
 
@@ -141,6 +136,6 @@ test "whatever fails, a warning that's printed can be had again from the same re
     write_file("study.json", coarse)
     shaky = simulate(() => run_command("study.json --simulator ./sh --out shaky --reuse first"))
     if not shaky.stdout.ends_with(fit_warning) { return }
-    expect_summary(coarse, "./sh", "--out again --reuse shaky", coarse_summary + fit_warning)
+    expect_summary(coarse, "--out again --reuse shaky", coarse_summary + fit_warning)
   })
 }

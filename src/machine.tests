@@ -1,0 +1,40 @@
+// Helpers for the tests that run the real main on a simulated machine.
+import exec { Script }
+import server/scenarios { CommandResult, read_file, run_command, write_file }
+import ./helpers { skid_of }
+import ./main
+
+with scenarios
+
+// Runs the scene on a machine that starts with these files.
+pub fn on_machine(files: [(Str, [u8])], scene: fn()) {
+  scenarios.run(main.main, autostart: false, files: files, scene)
+}
+
+pub fn script_speed(program: Str, speed: Int, script: Script) {
+  Exec.register(program, script, ["{speed}"])
+}
+
+// The program answers with these skids at the speeds 40, 45, 50 and so on.
+pub fn script_skids(program: Str, skids: [F64], delay: Duration = 0s) {
+  for at, skid in skids { script_speed(program, 40 + 5 * at, skid_of(skid, delay)) }
+}
+
+// Writes the study, and sweeps it. The owner's cases mostly have ./sh as their simulator.
+pub fn sweep_with(source: Str, options: Str, program: Str = "./sh") -> CommandResult {
+  write_file("study.json", source)
+  run_command("study.json --simulator {program} {options}")
+}
+
+// The sweep exits with 0, and prints just this summary.
+pub fn expect_summary(source: Str, options: Str, summary: Str, program: Str = "./sh") {
+  expect sweep_with(source, options, program) == CommandResult { stdout: summary }
+}
+
+// The sweep exits with 2, prints no summary, and has this word in its message.
+pub fn expect_refusal(source: Str, options: Str, word: Str, program: Str = "./sh") {
+  result = sweep_with(source, options, program)
+  expect result.exit_code == 2 and result.stdout == "" and result.stderr.contains(word)
+}
+
+pub fn text_of(path: Str) -> Text { read_file(path) else panic("{path} is missing") }
