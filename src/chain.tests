@@ -1,12 +1,11 @@
 // Generates chains of sweeps that reuse each other, and checks their warnings against what really
 // happened. Each run prints which simulator made it, so the truth doesn't rest on the journal's
 // word.
-import csv
 import exec { Script }
 import json { Json }
-import server/scenarios { read_file, run_command, write_file }
+import server/scenarios
 import ./helpers { line_study }
-import ./main
+import ./machine { on_machine, rows_of, script_speed, sweep_with, text_of }
 
 with scenarios
 
@@ -39,7 +38,7 @@ fn Link.install(self, folder: Str) {
       :stderr("{@program()} for {folder}"),
       :stdout("\{\"skid\": {written}}"),
     ]
-    Exec.register(@program(), Script { steps }, ["{40 + 5 * at}"])
+    script_speed(@program(), 40 + 5 * at, Script { steps })
   }
 }
 
@@ -49,9 +48,8 @@ fn Link.sweep(self, folder: Str, earlier: [Text]) -> List<Text> {
   source = line_study
     .replace(`"coarse_step": 20`, "\"coarse_step\": {[20, 10, 5][@step]}")
     .replace(`12, "tolerance": 2.5`, "{@measured()}, \"tolerance\": 0.5")
-  write_file("study.json", source)
   options = earlier.map(name => " --reuse {name}").join("")
-  result = run_command("study.json --simulator {@program()} --out {folder}{options}")
+  result = sweep_with(source, "--out {folder}{options}", @program())
   expect result.exit_code == 0
   result.stdout.lines().filter(line => line.starts_with("Warning")).map(line => copy line)
 }
@@ -62,8 +60,7 @@ fn Line.maker(self) -> Str { @stderr.cut(' ').0 }
 
 // Leaves out the lines that start a run.
 fn lines_in(folder: Str) -> List<Line> {
-  journal = read_file("{folder}/journal.jsonl") else panic("{folder} has no journal")
-  journal.lines().filter_map(text => json.try_decode<Line>(text))
+  text_of("{folder}/journal.jsonl").lines().filter_map(text => json.try_decode<Line>(text))
 }
 
 fn check_names(link: Link, folder: Str, warnings: [Text]) {
@@ -86,8 +83,7 @@ fn Line.run(self) -> Text { "{@speed}: {@stdout} from {@stderr}" }
 
 // The journal keeps each earlier answer that fits where this sweep rules out, once, and no other.
 fn check_kept(link: Link, folder: Str, earlier: [Text], warnings: [Text]) {
-  resolved = csv.rows(read_file("{folder}/resolved.csv") else panic("it's missing"), ',')
-  ruled_out = resolved.filter(row => row[6] == "ruled_out")
+  ruled_out = rows_of("{folder}/resolved.csv").filter(row => row[6] == "ruled_out")
   overruled = earlier.flat_map(name => lines_in(name)).filter(line => {
     skid = json.parse(line.stdout).at("skid").float()
     (skid - F64(link.measured())).abs() <= 0.5
@@ -101,8 +97,7 @@ fn check_kept(link: Link, folder: Str, earlier: [Text], warnings: [Text]) {
 }
 
 fn check_chain(chain: [Link]) {
-  files: List<(Str, [u8])> = [("dry/run", "./model"), ("wet/run", "./model")]
-  scenarios.run(main.main, autostart: false, files: files, () => {
+  on_machine([("dry/run", "./model"), ("wet/run", "./model")], () => {
     for at, link in chain {
       var earlier = List<Text>()
       for other in 0..at {

@@ -4,8 +4,8 @@ import tasks
 import server/scenarios {
   main_host, read_file, remove_file, run_command, start_command, write_file,
 }
-import ./helpers { line_study }
-import ./main
+import ./helpers { line_study, skid_of }
+import ./machine { has_csv_files, on_machine, script_speed }
 
 with scenarios
 
@@ -13,23 +13,18 @@ with scenarios
 const abc_checksum = "ba7816bf8f01cfea414140de5dae2223b00361a396177a9cb410ff61f20015ad"
 
 // The simulator's file holds abc. Every speed is too low, and the sweep takes 10 s.
-fn with_simulator(program: Str, scene: fn()) {
-  scenarios.run(
-    main.main,
-    autostart: false,
-    files: [("study.json", line_study), ("sim", "abc")],
-    () => {
-      Exec.register(program, Script { steps: [:sleep(10s), :stdout(`{"skid": 1}`)] })
-      scene()
-    },
-  )
+fn with_simulator_named(program: Str, scene: fn()) {
+  on_machine([("study.json", line_study), ("sim", "abc")], () => {
+    Exec.register(program, skid_of(1, 10s))
+    scene()
+  })
 }
 
-fn command(program: Str) -> Text { "study.json --simulator {program} --out out" }
+fn command_for(program: Str) -> Text { "study.json --simulator {program} --out out" }
 
 test "the simulator's name and checksum are on the record before any run ends" {
-  with_simulator("./sim", () => {
-    process = start_command(command("./sim"))
+  with_simulator_named("./sim", () => {
+    process = start_command(command_for("./sim"))
     _ = tasks.sleep(5s)
     expect read_file("out/simulator.json")
       == "\{\"program\":\"./sim\",\"sha256\":\"{abc_checksum}\"}\n"
@@ -38,16 +33,16 @@ test "the simulator's name and checksum are on the record before any run ends" {
 }
 
 test "a name with no slash has no checksum, though a file here has that name" {
-  with_simulator("sim", () => {
-    expect run_command(command("sim")).exit_code == 0
+  with_simulator_named("sim", () => {
+    expect run_command(command_for("sim")).exit_code == 0
     expect read_file("out/simulator.json") == `{"program":"sim","sha256":null}` + "\n"
   })
 }
 
 test "a simulator that can't be read has no checksum, and is still run" {
-  with_simulator("./sim", () => {
+  with_simulator_named("./sim", () => {
     main_host().edit_disk(disk => disk.denied = ["sim"])
-    expect run_command(command("./sim")).exit_code == 0 and Exec.calls.size == 3
+    expect run_command(command_for("./sim")).exit_code == 0 and Exec.calls.size == 3
     expect read_file("out/simulator.json") == `{"program":"./sim","sha256":null}` + "\n"
   })
 }
@@ -74,15 +69,13 @@ fn expect_reports(printed: Str, usual_lines: Int, has_warning: Bool) {
   expect read_file("out/summary.txt") == printed
   expect printed.lines()[usual_lines..].join("\n") == if has_warning { warning } else { "" }
   expect (read_file("out/simulator.json") else "").contains(abc_checksum)
-  for name in ["runs.csv", "matches.csv", "resolved.csv", "unresolved.csv"] {
-    expect read_file("out/{name}") is not none
-  }
+  expect has_csv_files("out")
 }
 
 test "a simulator that changes during the sweep gets a warning, below the caution" {
-  with_simulator("./sim", () => {
+  with_simulator_named("./sim", () => {
     change = each(Edit.all)
-    process = start_command(command("./sim"))
+    process = start_command(command_for("./sim"))
     _ = tasks.sleep(5s)
     change.make()
     expect process.wait_for_exit(1m) == if change.is_change() { 1 } else { 0 }
@@ -91,9 +84,9 @@ test "a simulator that changes during the sweep gets a warning, below the cautio
 }
 
 test "the simulator is checked after a signal too, which still ends the program" {
-  with_simulator("./sim", () => {
+  with_simulator_named("./sim", () => {
     change = each(Edit.all)
-    process = start_command(command("./sim"))
+    process = start_command(command_for("./sim"))
     _ = tasks.sleep(5s)
     change.make()
     process.signal(:term)
@@ -103,10 +96,10 @@ test "the simulator is checked after a signal too, which still ends the program"
 }
 
 test "the simulator is checked after it couldn't be started too" {
-  with_simulator("./sim", () => {
+  with_simulator_named("./sim", () => {
     change = each(Edit.all)
-    Exec.register("./sim", Script { runnable: false }, ["60"])
-    process = start_command("{command("./sim")} --jobs 1")
+    script_speed("./sim", 60, Script { runnable: false })
+    process = start_command("{command_for("./sim")} --jobs 1")
     _ = tasks.sleep(5s)
     change.make()
     expect process.wait_for_exit(1m) == 1
@@ -116,9 +109,9 @@ test "the simulator is checked after it couldn't be started too" {
 }
 
 test "a simulator that had no checksum gets no warning, though it has one by the end" {
-  with_simulator("./sim", () => {
+  with_simulator_named("./sim", () => {
     Edit.unreadable.make()
-    process = start_command(command("./sim"))
+    process = start_command(command_for("./sim"))
     _ = tasks.sleep(5s)
     main_host().edit_disk(disk => disk.denied = [])
     expect process.wait_for_exit(1m) == 0 and not process.stdout().contains("Warning")

@@ -6,7 +6,9 @@ import ./samples { Outcome }
 
 with Fs, Disk, FileInfo, FileControl = FakeDisk.new()
 
-fn at_speed(speed: Int) -> Scenario { Scenario { speed: "{speed}", grip: "0.7", reaction: "1.5" } }
+fn scenario_of(speed: Int) -> Scenario {
+  Scenario { speed: "{speed}", grip: "0.7", reaction: "1.5" }
+}
 
 // Has none for a line that isn't a whole entry.
 fn entries() -> List<Entry?> {
@@ -16,11 +18,11 @@ fn entries() -> List<Entry?> {
 test "a run's two lines give its scenario and attempt, how it ended and all that it printed" {
   sim.set_max_delay(0ms)
   journal = Journal.new(io.open_to_write("journal"))
-  journal.note_start(at_speed(40), 2)
+  journal.note_start(scenario_of(40), 2)
   started = Clock.now()
   _ = tasks.sleep(5s)
   crash = Run { outcome: :failed("it crashed"), output: "one\n\"two\"\n", errors: "no grip" }
-  journal.note_end(at_speed(40), 2, crash)
+  journal.note_end(scenario_of(40), 2, crash)
 
   run = `"speed":"40","grip":"0.7","reaction":"1.5","attempt":2`
   printed = `"stdout":"one\n\"two\"\n","stderr":"no grip"`
@@ -35,17 +37,17 @@ test "a line that didn't fit on the disk doesn't spoil the next" {
   journal = Journal.new(io.open_to_write("journal"))
   Disk.free_bytes = 1000
   noisy = Run { outcome: :hung, output: "x".repeat(2000), errors: "" }
-  expect journal.note_end(at_speed(40), 1, noisy) fails io.Error { reason: :full, .. }
+  expect journal.note_end(scenario_of(40), 1, noisy) fails io.Error { reason: :full, .. }
 
   Disk.free_bytes = 1000
-  journal.note_end(at_speed(60), 1, Run { outcome: :interrupted, output: "", errors: "" })
+  journal.note_end(scenario_of(60), 1, Run { outcome: :interrupted, output: "", errors: "" })
   expect entries().map(line => line?.event else "torn") == ["torn", "interrupted"]
 }
 
 test "whatever fails, each line that was saved survives a power cut" {
   journal = Journal.new(io.open_to_write("journal"))
   saved = simulate(() => tasks.map_index(3, speed => {
-    journal.note_start(at_speed(speed), 1) catch _ { return none }
+    journal.note_start(scenario_of(speed), 1) catch _ { return none }
     some(speed)
   }))
 
@@ -62,10 +64,10 @@ fn answers() -> List<Answer> {
 test "an answer reads back with all that it printed" (output: Text, errors: Text) {
   sim.set_max_delay(0ms)
   journal = Journal.new(io.open_to_write("journal"))
-  journal.note_start(at_speed(40), 2)
+  journal.note_start(scenario_of(40), 2)
   _ = tasks.sleep(5s)
   outcome = answer([each(:within, :too_low)])
-  journal.note_end(at_speed(40), 2, Run { outcome, output, errors })
+  journal.note_end(scenario_of(40), 2, Run { outcome, output, errors })
   place = Place { speed: 40, grip: 0.7, reaction: 1.5 }
   expect answers() == [Answer { place, ran: Clock.now(), program: "./sim", output, errors }]
 }
@@ -73,7 +75,7 @@ test "an answer reads back with all that it printed" (output: Text, errors: Text
 test "a run that didn't end cleanly is no answer, whatever it printed" {
   outcome: Outcome = each(:hung, :failed("it crashed"), :not_started("no room"), :interrupted)
   journal = Journal.new(io.open_to_write("journal"))
-  journal.note_end(at_speed(40), 1, Run { outcome, output: `{"skid": 12}`, errors: "" })
+  journal.note_end(scenario_of(40), 1, Run { outcome, output: `{"skid": 12}`, errors: "" })
   expect answers().is_empty()
 }
 

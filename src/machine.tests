@@ -1,4 +1,5 @@
 // Helpers for the tests that run the real main on a simulated machine.
+import csv
 import exec { Script }
 import server/scenarios { CommandResult, read_file, run_command, write_file }
 import ./helpers { skid_of }
@@ -38,3 +39,15 @@ pub fn expect_refusal(source: Str, options: Str, word: Str, program: Str = "./sh
 }
 
 pub fn text_of(path: Str) -> Text { read_file(path) else panic("{path} is missing") }
+
+// Has the cells of a CSV file, below its header.
+pub fn rows_of(path: Str) -> List<List<Text>> { copy csv.rows(text_of(path), ',')[1..] }
+
+const csv_names: List<Text> = ["runs.csv", "matches.csv", "resolved.csv", "unresolved.csv"]
+
+pub fn has_csv_files(folder: Str) -> Bool {
+  csv_names.all(name => read_file("{folder}/{name}") is not none)
+}
+
+// Has the text of each CSV file in a folder of results.
+pub fn csv_files_in(folder: Str) -> List<Text> { csv_names.map(name => text_of("{folder}/{name}")) }

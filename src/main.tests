@@ -1,58 +1,52 @@
 // These tests run the real main on a simulated machine.
-import csv
 import exec { Script }
 import tasks
 import server/scenarios {
   CommandResult, main_host, read_file, run_command, start_command, write_file,
 }
-import ./helpers { line_study }
+import ./helpers { hang, line_study, skid_of, usual_skids }
+import ./machine { has_csv_files, on_machine, rows_of, script_skids, script_speed, text_of }
 
 const command = "study.json --simulator sim --out out"
 
 with scenarios
 
-// The skid is a fifth of the speed, so the speeds from 50 to 70 match.
-fn with_simulator(scene: fn()) {
-  scenarios.run(main, autostart: false, files: [("study.json", line_study)], () => {
-    for speed in 40..=80 by 5 {
-      script = Script { steps: [:sleep(1s), :stdout("\{\"skid\": {speed / 5}}")] }
-      Exec.register("sim", script, ["{speed}"])
-    }
-
+// The speeds from 50 to 70 match, and each run takes a second.
+fn with_line_study(scene: fn()) {
+  on_machine([("study.json", line_study)], () => {
+    script_skids("sim", usual_skids, delay: 1s)
     scene()
   })
 }
 
-fn rows_of(name: Str) -> List<Text> {
-  text = read_file("out/{name}") else panic("{name} is missing")
-  text.lines()[1..].map(line => copy line)
-}
+// Has the lines of a CSV file in the results, below its header.
+fn listed_in(name: Str) -> List<Text> { text_of("out/{name}").lines()[1..].map(line => copy line) }
 
 test "a sweep writes its matches, its regions and all its runs" {
-  with_simulator(() => {
-    Exec.register_once("sim", Script { steps: [:sleep(24h)] }, ["60"])
-    Exec.register("sim", Script { code: 9 }, ["75"])
+  with_line_study(() => {
+    Exec.register_once("sim", hang, ["60"])
+    script_speed("sim", 75, Script { code: 9 })
     result = run_command(command)
     expect result.exit_code == 0 and result.stderr == ""
     expect read_file("out/summary.txt") == result.stdout
       and read_file("out/study.json") == line_study
-    expect rows_of("matches.csv") == ["3,60,0.7,1,12", "5,50,0.7,1,10", "6,70,0.7,1,14"]
-    expect rows_of("resolved.csv") == [
+    expect listed_in("matches.csv") == ["3,60,0.7,1,12", "5,50,0.7,1,10", "6,70,0.7,1,14"]
+    expect listed_in("resolved.csv") == [
       "40,45,0.7,0.7,1,1,ruled_out",
       "50,60,0.7,0.7,1,1,matches",
       "60,70,0.7,0.7,1,1,matches",
     ]
-    expect rows_of("unresolved.csv") == [
+    expect listed_in("unresolved.csv") == [
       "45,50,0.7,0.7,1,1,boundary",
       "70,75,0.7,0.7,1,1,failed_run",
       "75,80,0.7,0.7,1,1,failed_run",
     ]
-    expect rows_of("runs.csv").size == 8 and Exec.calls.size == 8
+    expect listed_in("runs.csv").size == 8 and Exec.calls.size == 8
   })
 }
 
 test "the summary says that the budget ran out if it left no room to retry a hang" {
-  with_simulator(() => {
+  with_line_study(() => {
     // The cell beside the hang is unfinished, unless it's at the fine steps already.
     (fine_step, headline): (Int, Str) = each(
       (20, "The budget ran out before a run that hung could be retried."),
@@ -60,14 +54,14 @@ test "the summary says that the budget ran out if it left no room to retry a han
     )
     source = line_study.replace(`"fine_step": 5`, "\"fine_step\": {fine_step}")
     write_file("study.json", source.replace(`"budget": 20`, `"budget": 3`))
-    Exec.register("sim", Script { steps: [:stdout(`{"skid": 9}`)] }, ["60"])
-    Exec.register_once("sim", Script { steps: [:sleep(24h)] }, ["80"])
+    script_speed("sim", 60, skid_of(9))
+    Exec.register_once("sim", hang, ["80"])
     expect run_command(command).stdout.lines()[0] == headline
   })
 }
 
 test "a mistake in the input is refused before anything is run or written" {
-  with_simulator(() => {
+  with_line_study(() => {
     Exec.only_scripts = true
     write_file("small.json", line_study.replace(`"budget": 20`, `"budget": 2`))
     (arguments, message): (Str, Str) = each(
@@ -85,7 +79,7 @@ test "a mistake in the input is refused before anything is run or written" {
 }
 
 test "an earlier sweep's folder is left alone" {
-  with_simulator(() => {
+  with_line_study(() => {
     write_file("out/runs.csv", "earlier")
     expect run_command(command)
       == CommandResult { exit_code: 2, stderr: "sweep: out isn't empty\n" }
@@ -94,15 +88,15 @@ test "an earlier sweep's folder is left alone" {
 }
 
 test "of two sweeps that start into one folder, only one runs" {
-  with_simulator(() => {
+  with_line_study(() => {
     results = simulate(only: [], () => tasks.map_index(2, _ => run_command(command)))
     expect results.map(result => result.exit_code).sorted() == [0, 2] and Exec.calls.size == 7
   })
 }
 
 test "a sweep whose folder is moved reports there, and leaves the next sweep's record alone" {
-  with_simulator(() => {
-    Exec.register("sim", Script { steps: [:sleep(20s), :stdout(`{"skid": 8}`)] }, ["40"])
+  with_line_study(() => {
+    script_speed("sim", 40, skid_of(8, 20s))
     write_file("next.json", line_study.replace(`"from": 40`, `"from": 80`))
     first = start_command(command)
     _ = tasks.sleep(5s)
@@ -114,27 +108,25 @@ test "a sweep whose folder is moved reports there, and leaves the next sweep's r
 
     next = run_command("next.json --simulator sim --out out")
     expect next.exit_code == 0 and first.wait_for_exit(1m) == 0
-    expect rows_of("runs.csv") == ["1,80,0.7,1,1,contradicts,skid too high,16"]
+    expect listed_in("runs.csv") == ["1,80,0.7,1,1,contradicts,skid too high,16"]
     expect read_file("out/summary.txt") == next.stdout
     expect read_file("moved/summary.txt") == first.stdout()
-    for name in ["runs.csv", "matches.csv", "resolved.csv", "unresolved.csv"] {
-      expect read_file("moved/{name}") is not none
-    }
+    expect has_csv_files("moved")
   })
 }
 
 test "a simulator that stops starting leaves reports that say so" {
-  with_simulator(() => {
-    Exec.register("sim", Script { runnable: false }, ["45"])
+  with_line_study(() => {
+    script_speed("sim", 45, Script { runnable: false })
     result = run_command(command)
     expect result.exit_code == 1 and result.stdout.starts_with("Incomplete: the simulator couldn't")
-    expect rows_of("matches.csv").size == 3
+    expect listed_in("matches.csv").size == 3
     expect (read_file("out/journal.jsonl") else "").contains(`"event":"not_started","speed":"45"`)
   })
 }
 
 test "whatever fails, every launch is on the record and no match is ruled out" {
-  with_simulator(() => {
+  with_line_study(() => {
     _ = simulate(() => run_command(command))
     journal = read_file("out/journal.jsonl") else ""
     for call in Exec.calls {
@@ -143,28 +135,28 @@ test "whatever fails, every launch is on the record and no match is ruled out" {
 
     if read_file("out/summary.txt") is none { return }
 
-    expect Exec.calls.size <= rows_of("runs.csv").size <= 20
-    expect journal.lines().size == 2 * rows_of("runs.csv").size
-    for row in csv.rows(read_file("out/runs.csv") else "", ',')[1..] {
+    expect Exec.calls.size <= listed_in("runs.csv").size <= 20
+    expect journal.lines().size == 2 * listed_in("runs.csv").size
+    for row in rows_of("out/runs.csv") {
       expect journal.contains("\"event\":\"{row[5]}\",\"speed\":\"{row[1]}\"")
     }
 
-    for row in rows_of("resolved.csv").filter(row => row.ends_with("ruled_out")) {
+    for row in listed_in("resolved.csv").filter(row => row.ends_with("ruled_out")) {
       expect row.starts_with("40,45,") or row.starts_with("75,80,")
     }
   })
 }
 
 test "a signal stops the simulators, and the runs so far are reported" {
-  with_simulator(() => {
-    Exec.register("sim", Script { steps: [:sleep(24h)], ignores_signals: true }, ["50"])
+  with_line_study(() => {
+    script_speed("sim", 50, Script { steps: [:sleep(24h)], ignores_signals: true })
     process = start_command(command)
     _ = tasks.sleep(10s)
     process.signal(:term)
     expect process.wait_for_exit(1m) == 143
-    expect rows_of("runs.csv")[3..]
+    expect listed_in("runs.csv")[3..]
       == ["4,50,0.7,1,1,interrupted,the sweep was stopped,", "5,70,0.7,1,1,matches,,14"]
-    expect rows_of("resolved.csv") == ["60,70,0.7,0.7,1,1,matches"]
+    expect listed_in("resolved.csv") == ["60,70,0.7,0.7,1,1,matches"]
     expect (read_file("out/summary.txt") else "").starts_with(
       "Incomplete: the sweep was interrupted"
     )

@@ -1,11 +1,10 @@
 // Checks the record as the other side would: each file against what the simulator was asked and
 // what it said. Nothing here calls the program's code, apart from main.
-import csv
 import exec { Script }
 import json
-import server/scenarios { read_file, run_command, write_file }
+import server/scenarios { run_command, write_file }
 import ./helpers { box_study }
-import ./main
+import ./machine { csv_files_in, on_machine, rows_of, text_of }
 
 with scenarios
 
@@ -82,14 +81,10 @@ fn Trouble.launches(self) -> List<Launch> {
   seen
 }
 
-fn text_of(name: Str) -> Text { read_file("out/{name}") else panic("{name} is missing") }
-
-fn rows_of(name: Str) -> List<List<Text>> { copy csv.rows(text_of(name), ',')[1..] }
-
 // Each launch has a line for its start, and then one for its end, and there are no others.
 fn check_journal(launches: [Launch]) {
   fields = ["speed", "grip", "reaction", "event", "why", "stdout", "stderr"]
-  lines = text_of("journal.jsonl").lines().map(line => {
+  lines = text_of("out/journal.jsonl").lines().map(line => {
     entry = json.parse(line)
     (entry.at("attempt").int(), fields.map(field => copy entry.at(field).as_text() else ""))
   })
@@ -106,7 +101,7 @@ fn check_journal(launches: [Launch]) {
 }
 
 fn check_tables(launches: [Launch]) {
-  runs = rows_of("runs.csv")
+  runs = rows_of("out/runs.csv")
   expected = launches.map(launch => {
     start = launch.start
     values: List<Text> = if launch.has_answer() {
@@ -120,7 +115,7 @@ fn check_tables(launches: [Launch]) {
 
   expect runs.map(row => copy row[1..]).sorted() == expected.sorted()
   expect runs.map(row => row[0]) == List.filled_by(runs.size, at => "{at + 1}")
-  expect rows_of("matches.csv")
+  expect rows_of("out/matches.csv")
     == runs.filter(row => row[5] == "matches").map(row => row[..4] + row[7..])
 }
 
@@ -160,14 +155,14 @@ fn check_summary(launches: [Launch]) {
   matching = launches.filter(launch => launch.result == "matches")
   contradicting = launches.count(launch => launch.result == "contradicts")
   unanswered = launches.count(launch => launch.attempt == 1) - matching.size - contradicting
-  regions = rows_of("resolved.csv") + rows_of("unresolved.csv")
+  regions = rows_of("out/resolved.csv") + rows_of("out/unresolved.csv")
   var open_corners = List<List<Text>>()
   for row in regions.filter(row => row[6] != "ruled_out") {
     open_corners.push([row[0], row[2], row[4]])
     open_corners.push([row[1], row[3], row[5]])
   }
 
-  expect text_of("summary.txt").lines()[1..].map(line => copy line)
+  expect text_of("out/summary.txt").lines()[1..].map(line => copy line)
     == [
       "Runs: {launches.size} of a budget of 99",
       "Samples: {matching.size} matching, {contradicting} contradicting, {unanswered} with no answer",
@@ -179,7 +174,7 @@ fn check_summary(launches: [Launch]) {
 }
 
 fn check_sweep(trouble: Trouble) {
-  scenarios.run(main.main, autostart: false, files: [("study.json", box_study)], () => {
+  on_machine([("study.json", box_study)], () => {
     trouble.install()
     expect run_command("study.json --simulator sim --out out").exit_code == 0
     launches = trouble.launches()
@@ -215,7 +210,7 @@ type Enough = Size where 1 <= it <= 17
 
 // Compares a sweep that stops at enough matches with one that doesn't, and has the same trouble.
 fn check_enough(trouble: Trouble, enough: Enough, jobs: Int) {
-  scenarios.run(main.main, autostart: false, () => {
+  on_machine([], () => {
     source = box_study.replace(`"budget"`, "\"enough_matches\": {enough}, \"budget\"")
     printed = sweep_as("out", source, 99, trouble, " --jobs {jobs}")
     launches = trouble.launches()
@@ -224,18 +219,16 @@ fn check_enough(trouble: Trouble, enough: Enough, jobs: Int) {
     check_summary(launches)
 
     whole = sweep_as("whole", box_study, 99, trouble)
-    whole_runs = read_file("whole/runs.csv") else panic("it's missing")
-    expect whole_runs.starts_with(text_of("runs.csv"))
+    whole_runs = text_of("whole/runs.csv")
+    expect whole_runs.starts_with(text_of("out/runs.csv"))
     if whole_runs.count(",matches,") >= enough {
-      expect rows_of("matches.csv").size == enough
-        and rows_of("runs.csv").last()?.get(5) == "matches"
+      expect rows_of("out/matches.csv").size == enough
+        and rows_of("out/runs.csv").last()?.get(5) == "matches"
     }
 
-    if whole_runs.count(",matches,") < enough or whole_runs == text_of("runs.csv") {
+    if whole_runs.count(",matches,") < enough or whole_runs == text_of("out/runs.csv") {
       expect printed == whole
-      for name in ["runs.csv", "matches.csv", "resolved.csv", "unresolved.csv"] {
-        expect read_file("whole/{name}") == text_of(name)
-      }
+      expect csv_files_in("whole") == csv_files_in("out")
     } else {
       expect printed.starts_with("Stopped at enough matches, with regions still to refine.\n")
     }
@@ -249,8 +242,7 @@ test "enough_matches only cuts a sweep short" (trouble: Trouble, enough: Enough,
 
 // Has the lines of a folder's journal that are of this start, each as these fields.
 fn lines_of(folder: Str, start: Start, fields: [Str]) -> List<List<Text>> {
-  journal = read_file("{folder}/journal.jsonl") else panic("{folder} has no journal")
-  journal.lines().filter_map(line => {
+  text_of("{folder}/journal.jsonl").lines().filter_map(line => {
     entry = json.parse(line)
     place = ["speed", "grip", "reaction"].map(axis => copy entry.at(axis).text())
     if place != start.arguments() { return none }
@@ -266,7 +258,7 @@ fn answer_from(folder: Str, start: Start) -> List<Text>? {
 
 // The first sweep has other evidence. The plain one answers at once wherever the first one did.
 fn check_reuse(before: Trouble, today: Trouble, budgets: [Budget; 2], jobs: Int) {
-  scenarios.run(main.main, autostart: false, () => {
+  on_machine([], () => {
     _ = sweep_as("first", box_study.replace(`"measured": 12`, `"measured": 9`), budgets[0], before)
     printed = sweep_as("next", box_study, budgets[1], today, " --reuse first --jobs {jobs}")
     answers = starts.map(start => answer_from("first", start))
@@ -277,12 +269,10 @@ fn check_reuse(before: Trouble, today: Trouble, budgets: [Budget; 2], jobs: Int)
     }
 
     plain = sweep_as("out", box_study, budgets[1], eased)
-    for name in ["runs.csv", "matches.csv", "resolved.csv", "unresolved.csv"] {
-      expect read_file("next/{name}") == text_of(name)
-    }
+    expect csv_files_in("next") == csv_files_in("out")
 
     var reused = 0
-    runs = rows_of("runs.csv")
+    runs = rows_of("out/runs.csv")
     for at, start in starts {
       needed = runs.count(row => row[1..4] == start.arguments())
       launched =

@@ -4,7 +4,7 @@ import ./samples { Outcome }
 const fits = answer([:within, :within])
 const short = answer([:too_low, :within])
 const long = answer([:too_high, :within])
-const crash = Outcome.failed("it crashed")
+const crashed = Outcome.failed("it crashed")
 
 fn at(place: Point, outcome: Outcome) -> Sample { Sample { point: place, outcome } }
 
@@ -34,11 +34,11 @@ test "corners that disagree call for a split, down to the fine step" {
 }
 
 test "a corner with no answer calls for a split down to the fine step, if another has one" {
-  no_answer = each(crash, Outcome.hung, Outcome.interrupted)
+  no_answer = each(crashed, Outcome.hung, Outcome.interrupted)
   answered = each(short, fits)
   expect verdict_between(answered, no_answer, 4) == :unfinished
   expect verdict_between(answered, no_answer, 1) == :failed_run
-  expect verdict_between(crash, no_answer, 4) == :failed_run
+  expect verdict_between(crashed, no_answer, 4) == :failed_run
 }
 
 test "a cell is split once the corners of all its parts have been run" {
@@ -54,13 +54,13 @@ test "a sample on a cell's face counts as much as a corner" {
   corners = grid.whole.corners().map(corner => at(corner, short))
   expect survey(grid, corners + [at(point(2, 1), short)])[0].verdict == :ruled_out
   expect survey(grid, corners + [at(point(2, 1), fits)])[0].wanted.has(point(1, 1))
-  expect survey(grid, corners + [at(point(2, 1), crash)])[0].wanted.has(point(1, 1))
+  expect survey(grid, corners + [at(point(2, 1), crashed)])[0].wanted.has(point(1, 1))
 }
 
 test "a failed corner doesn't stop or delay a split that the others call for" {
   grid = grid_to(point(2, 2), 2)
   samples = [
-    at(point(0, 0), crash),
+    at(point(0, 0), crashed),
     at(point(0, 2), short),
     at(point(2, 0), short),
     at(point(2, 2), fits),

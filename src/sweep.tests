@@ -3,25 +3,22 @@ import io
 import json
 import system { FakeDisk }
 import ./evidence
-import ./helpers { answer_at, earlier_with, line_study }
+import ./helpers { answer_at, earlier_with, hang, line_study, skid_of }
 
 with Exec, Scripts = FakeExec.new(),
   Net = FakeStreams.new(),
   Fs, Disk, FileInfo, FileControl = FakeDisk.new()
 
-const hang = Script { steps: [:sleep(24h)] }
-
 // The skid is a fifth of the speed, so the speeds from 50 to 70 match.
 fn answer_after(delay: Duration, speed: Int) {
-  script = Script { steps: [:sleep(delay), :stdout("\{\"skid\": {speed / 5}}")] }
-  Exec.register("sim", script, ["{speed}"])
+  Exec.register("sim", skid_of(F64(speed / 5), delay), ["{speed}"])
 }
 
 fn answer_all() {
   for speed in 40..=80 by 5 { answer_after(1s, speed) }
 }
 
-fn sweep(jobs: Int, budget: Size = 20) -> (Plan, Ending) {
+fn sweep_line(jobs: Int, budget: Size = 20) -> (Plan, Ending) {
   sweep_study(Study { ..study.read(line_study), budget }, jobs)
 }
 
@@ -36,7 +33,7 @@ fn sweep_study(given: Study, jobs: Int, take earlier: Earlier? = none) -> (Plan,
 }
 
 // Lists each sample's speed and result, with a + for each retry.
-fn describe(progress: Plan) -> Text {
+fn outcomes_in(progress: Plan) -> Text {
   progress.samples()
     .map(sample => {
       "{40 + 5 * sample.point.speed}{"+".repeat(sample.retries)} {sample.outcome.label()}"
@@ -55,18 +52,18 @@ fn journal_events(speed: Str) -> List<Text> {
 }
 
 test "simulators run side by side, but no more than the limit" {
-  Exec.register("sim", Script { steps: [:sleep(10s), :stdout(`{"skid": 12}`)] })
+  Exec.register("sim", skid_of(12, 10s))
   (jobs, rounds) = each((1, 3), (2, 2), (3, 1))
   started = Clock.monotonic()
-  _ = sweep(jobs)
+  _ = sweep_line(jobs)
   expect (Clock.monotonic() - started).seconds() / 10 == rounds
 }
 
 test "a hang is retried, and both runs are in the journal" {
   answer_all()
   Exec.register_once("sim", hang, ["60"])
-  (progress, ending) = sweep(4)
-  expect describe(progress)
+  (progress, ending) = sweep_line(4)
+  expect outcomes_in(progress)
     == "40 contradicts, 60+ matches, 80 contradicts, 50 matches, 70 matches, 45 contradicts, 75 contradicts"
   expect ending == :finished and Exec.calls.size == 8
   expect journal_events("60") == ["start", "hung", "start", "matches"]
@@ -76,8 +73,8 @@ test "a point that always hangs is given up on, and a crash isn't retried" {
   answer_all()
   Exec.register("sim", hang, ["40"])
   Exec.register("sim", Script { code: 1 }, ["80"])
-  (progress, _) = sweep(4)
-  expect describe(progress)
+  (progress, _) = sweep_line(4)
+  expect outcomes_in(progress)
     == "40++ hung, 60 matches, 80 failed, 50 matches, 70 matches, 45 contradicts, 75 contradicts"
   expect Exec.calls.size == 9
   expect progress.regions().map(region => region.verdict)
@@ -87,8 +84,8 @@ test "a point that always hangs is given up on, and a crash isn't retried" {
 test "the same points are chosen whatever order the runs finish in" (delays: [u8; 9], jobs: u8) {
   for at, delay in delays { answer_after(100ms * Int(delay), 40 + 5 * at) }
   for speed in ["80", "50"] { Exec.register_once("sim", hang, [speed]) }
-  (progress, _) = sweep(Int(jobs) % 4 + 1, budget: 8)
-  expect describe(progress)
+  (progress, _) = sweep_line(Int(jobs) % 4 + 1, budget: 8)
+  expect outcomes_in(progress)
     == "40 contradicts, 60 matches, 80+ contradicts, 50+ matches, 70 matches, 45 contradicts"
   expect Exec.calls.size == 8
 }
@@ -116,15 +113,15 @@ test "one point's hang or crash never stops another's run" {
 test "a simulator that can't start stops the sweep, and the others with it" {
   answer_all()
   Exec.register("sim", Script { runnable: false }, ["60"])
-  (progress, ending) = sweep(2)
-  expect describe(progress) == "40 interrupted, 60 not_started"
+  (progress, ending) = sweep_line(2)
+  expect outcomes_in(progress) == "40 interrupted, 60 not_started"
   expect ending == :cannot_start("it isn't a program")
 }
 
 test "a cancel stops the runs under way, and records them" {
   answer_all()
-  (progress, ending) = tasks.cancel_when(() => sweep(2), () => { _ = tasks.sleep(500ms) })
-  expect describe(progress) == "40 interrupted, 60 interrupted" and ending == :interrupted
+  (progress, ending) = tasks.cancel_when(() => sweep_line(2), () => { _ = tasks.sleep(500ms) })
+  expect outcomes_in(progress) == "40 interrupted, 60 interrupted" and ending == :interrupted
   expect journal_events("60") == ["start", "interrupted"] and journal_events("80").is_empty()
 }
 
@@ -140,7 +137,8 @@ test "an earlier answer takes a launch's place, and one run of the budget" {
   Exec.register("sim", hang, ["60"])
   Exec.register_once("sim", hang, ["80"])
   (progress, _) = sweep_after([60, 70, 75], jobs: each(1, 4), budget: 6)
-  expect describe(progress) == "40 contradicts, 60 matches, 80+ contradicts, 50 matches, 70 matches"
+  expect outcomes_in(progress)
+    == "40 contradicts, 60 matches, 80+ contradicts, 50 matches, 70 matches"
   expect Exec.calls.map(call => call[1]).sorted() == ["40", "50", "80", "80"]
   expect journal_events("60") == ["reused"] and journal_events("75").is_empty()
 }
@@ -162,7 +160,7 @@ test "while a simulator runs, the sweep works only on its launches" (
   }
 
   (progress, _) = sweep_after(known, Int(jobs) % 4 + 1)
-  expect describe(progress).replace("+", "")
+  expect outcomes_in(progress).replace("+", "")
     == "40 contradicts, 60 matches, 80 contradicts, 50 matches, 70 matches, 45 contradicts, 75 contradicts"
 
   var running = 0
@@ -176,7 +174,7 @@ test "while a simulator runs, the sweep works only on its launches" (
 }
 
 test "simulators run side by side, though reused points come between them" {
-  Exec.register("sim", Script { steps: [:sleep(10s), :stdout(`{"skid": 12}`)] })
+  Exec.register("sim", skid_of(12, 10s))
   started = Clock.monotonic()
   _ = sweep_after([60], jobs: 2)
   expect (Clock.monotonic() - started).seconds() / 10 == 1
@@ -188,7 +186,9 @@ test "a sweep fails if a reused answer can't go in its journal" {
   expect Exec.calls.is_empty()
 }
 
-fn study_until(enough_matches: Int) -> Study { Study { ..study.read(line_study), enough_matches } }
+fn line_study_until(enough_matches: Int) -> Study {
+  Study { ..study.read(line_study), enough_matches }
+}
 
 test "no run follows the last match, whatever order the runs finish in" (
   delays: [u8; 9],
@@ -196,27 +196,27 @@ test "no run follows the last match, whatever order the runs finish in" (
 ) {
   for at, delay in delays { answer_after(100ms * Int(delay), 40 + 5 * at) }
   Exec.register_once("sim", hang, ["50"])
-  (progress, ending) = sweep_study(study_until(2), Int(jobs) % 4 + 1)
-  expect describe(progress) == "40 contradicts, 60 matches, 80 contradicts, 50+ matches"
+  (progress, ending) = sweep_study(line_study_until(2), Int(jobs) % 4 + 1)
+  expect outcomes_in(progress) == "40 contradicts, 60 matches, 80 contradicts, 50+ matches"
   expect ending == :finished and Exec.calls.size == 5 and journal_events("70").is_empty()
 }
 
 test "as many simulators run side by side as there are matches still to find" {
-  Exec.register("sim", Script { steps: [:sleep(10s), :stdout(`{"skid": 99}`)] })
+  Exec.register("sim", skid_of(99, 10s))
   (enough, rounds) = each((1, 3), (2, 2), (3, 1))
   started = Clock.monotonic()
-  _ = sweep_study(study_until(enough), jobs: 8)
+  _ = sweep_study(line_study_until(enough), jobs: 8)
   expect (Clock.monotonic() - started).seconds() / 10 == rounds
 }
 
 test "an earlier match counts only once it's reused" {
   answer_all()
-  given = study_until(2)
+  given = line_study_until(2)
 
   // The sweep ends before it comes to 70, and never comes to 55.
   answers = [55, 60, 70].map(speed => answer_at(evidence.Amount(speed), `{"skid": 12}`))
   (progress, _) = sweep_study(given, each(1, 4), earlier_with(given, answers))
-  expect describe(progress) == "40 contradicts, 60 matches, 80 contradicts, 50 matches"
+  expect outcomes_in(progress) == "40 contradicts, 60 matches, 80 contradicts, 50 matches"
   expect Exec.calls.map(call => call[1]).sorted() == ["40", "50", "80"]
   expect journal_events("60") == ["reused"] and journal_events("70").is_empty()
 }
