@@ -3,7 +3,8 @@ import ./earlier { Earlier }
 import ./evidence { Amount, Reading, Side }
 import ./grid { Cell, Grid, Point, Span, Steps }
 import ./journal { Answer }
-import ./samples { Outcome }
+import ./plan { Attempts, Plan }
+import ./samples { Outcome, Sample }
 import ./study { Place, Study }
 
 pub fn point(speed: Size, grip: Size = 0, reaction: Size = 0) -> Point {
@@ -23,6 +24,32 @@ pub fn grid_to(last: Point, step: Size) -> Grid {
 
 pub fn answer(sides: [Side]) -> Outcome {
   :answered(sides.map(side => Reading { written: "0", side }))
+}
+
+pub const crashed = Outcome.failed("it crashed")
+
+// The sample of a point that hangs this many times, and then ends with `outcome` if it has an
+// attempt left.
+pub fn sample_after_hangs(
+  place: Point,
+  hangs: Size,
+  outcome: Outcome,
+  attempts: Attempts,
+) -> Sample {
+  if hangs >= attempts {
+    return Sample { point: place, retries: attempts - 1, outcome: :hung }
+  }
+
+  Sample { point: place, retries: hangs, outcome }
+}
+
+// Carries a plan to its end, with `sample_at` in place of a simulator.
+pub fn carry_out(take progress: Plan, sample_at: fn(Point, Attempts) -> Sample) -> Plan {
+  while progress.next_batch() is some(batch) {
+    progress.record(batch, batch.points.map(place => sample_at(place, batch.attempts)))
+  }
+
+  progress
 }
 
 // Only the speed varies. The coarse grid has the speeds 40, 60 and 80.

@@ -1,6 +1,6 @@
 import ./evidence { Side }
 import ./grid { Cell, Steps, fine }
-import ./helpers { answer, grid_to, point }
+import ./helpers { answer, carry_out, crashed, grid_to, point, sample_after_hangs }
 import ./regions { Verdict }
 import ./samples { Outcome, disagree }
 
@@ -29,14 +29,10 @@ fn World.side_at(self, place: Point) -> Side {
 
 fn World.sample(self, place: Point, attempts: Attempts) -> Sample {
   hang_count = @hangs.count(((speed, grip, reaction)) => point(speed, grip, reaction) == place)
-  if hang_count >= attempts {
-    return Sample { point: place, retries: attempts - 1, outcome: :hung }
-  }
-
   is_crash = @crashes.any(((speed, grip, reaction)) => point(speed, grip, reaction) == place)
     or @crashes_at == place.speed + place.grip + place.reaction
-  outcome = if is_crash { Outcome.failed("it crashed") } else { answer([@side_at(place)]) }
-  Sample { point: place, retries: hang_count, outcome }
+  outcome = if is_crash { crashed } else { answer([@side_at(place)]) }
+  sample_after_hangs(place, hang_count, outcome, attempts)
 }
 
 fn sweep(
@@ -46,12 +42,8 @@ fn sweep(
   attempts: Attempts,
   enough_matches: EnoughMatches? = none,
 ) -> Plan {
-  var plan = Plan.new(grid, budget, attempts, enough_matches)
-  while plan.next_batch() is some(batch) {
-    plan.record(batch, batch.points.map(place => world.sample(place, batch.attempts)))
-  }
-
-  plan
+  plan = Plan.new(grid, budget, attempts, enough_matches)
+  carry_out(plan, (place, allowed) => world.sample(place, allowed))
 }
 
 // The model's own survey. It lists each cell that needs runs, with the points that it needs.
@@ -118,19 +110,16 @@ test "the coarse grid comes first, and then only where the results change" {
 // Sweeps a line whose coarse step is 8. Each character is the outcome at one speed: too low,
 // within, too high, or x for a crash.
 fn speeds_run(line: Str) -> List<Size> {
-  var plan = Plan.new(grid_to(point(line.size - 1), 8), 100, 1)
-  while plan.next_batch() is some(batch) {
-    plan.record(batch, batch.points.map(place => {
-      outcome = match line[place.speed] {
-        '<' => answer([:too_low])
-        '=' => answer([:within])
-        '>' => answer([:too_high])
-        else => Outcome.failed("it crashed")
-      }
+  plan = carry_out(Plan.new(grid_to(point(line.size - 1), 8), 100, 1), (place, _) => {
+    outcome = match line[place.speed] {
+      '<' => answer([:too_low])
+      '=' => answer([:within])
+      '>' => answer([:too_high])
+      else => crashed
+    }
 
-      Sample { point: place, outcome }
-    }))
-  }
+    Sample { point: place, outcome }
+  })
 
   speeds(plan)
 }

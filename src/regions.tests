@@ -1,10 +1,9 @@
-import ./helpers { answer, grid_to, point }
+import ./helpers { answer, crashed, grid_to, point }
 import ./samples { Outcome }
 
 const fits = answer([:within, :within])
 const short = answer([:too_low, :within])
 const long = answer([:too_high, :within])
-const crashed = Outcome.failed("it crashed")
 
 fn at(place: Point, outcome: Outcome) -> Sample { Sample { point: place, outcome } }
 

@@ -1,6 +1,9 @@
 import ./evidence { Side }
 import ./grid { Cell }
-import ./helpers { answer, answer_at, box_study, earlier_with, grid_to, line_study, point }
+import ./helpers {
+  answer, answer_at, box_study, carry_out, crashed, earlier_with, grid_to, line_study, point,
+  sample_after_hangs,
+}
 import ./journal { Answer }
 import ./plan { Plan }
 import ./samples { Outcome }
@@ -57,25 +60,11 @@ type HangCount = Size where it <= 3
 // What the simulator does at one speed. It hangs at first, and then answers, or with none, crashes.
 data Behavior { hangs: HangCount, side: Side? }
 
-fn Behavior.sample(self, place: Point, attempts: Int) -> Sample {
-  if @hangs >= attempts {
-    return Sample { point: place, retries: attempts - 1, outcome: :hung }
-  }
-
-  outcome = if @side is some(side) { answer([side]) } else { Outcome.failed("it crashed") }
-  Sample { point: place, retries: @hangs, outcome }
-}
-
 fn sweep_of(given: Study, behaviors: [Behavior; 9]) -> Plan {
-  var progress = Plan.new(given.grid(), given.budget, given.attempts)
-  while progress.next_batch() is some(batch) {
-    progress.record(
-      batch,
-      batch.points.map(place => behaviors[place.speed].sample(place, batch.attempts)),
-    )
-  }
-
-  progress
+  carry_out(Plan.new(given.grid(), given.budget, given.attempts), (place, attempts) => {
+    Behavior { hangs, side } = behaviors[place.speed]
+    sample_after_hangs(place, hangs, side.map(known => answer([known])) else crashed, attempts)
+  })
 }
 
 test "the budget is said to have run out just when a larger one would make more runs" (
