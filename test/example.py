@@ -1,5 +1,11 @@
 #!/usr/bin/env python3
-"""Sweeps the example, and checks it against the crash worked out at every point of the fine grid."""
+"""Sweeps the example with the built program, and makes four checks of it.
+
+1. Its reports agree with the crash worked out at every point of the fine grid, whatever --jobs is.
+2. A sweep with smaller steps reuses all its runs, and has a fresh sweep's reports.
+3. A sweep that stops at enough matches is the start of the whole one, and --reuse finishes it.
+4. What a sweep rules out when its budget is spent can be reopened by finishing it.
+"""
 import csv
 import hashlib
 import itertools
@@ -12,16 +18,23 @@ from pathlib import Path
 EXAMPLE = Path(__file__).resolve().parent.parent / "example"
 STUDY = json.loads((EXAMPLE / "study.json").read_text(), parse_float=Decimal)
 AXES = ["speed", "grip", "reaction"]
+CSV_FILES = ["runs.csv", "matches.csv", "resolved.csv", "unresolved.csv"]
 
 
 def sweep(out, jobs, *options, study=EXAMPLE / "study.json"):
+    """Returns the contents of the results."""
     simulator = ["--simulator", EXAMPLE / "simulator"]
     command = [os.environ["PROGRAM"], study, *simulator, "--out", out, "-j", jobs, *options]
     subprocess.run(command, check=True, stdout=subprocess.DEVNULL)
+    return contents(out)
 
 
-def rows(name):
-    with open(f"many/{name}.csv", newline="") as file:
+def contents(folder):
+    return {path.name: path.read_bytes() for path in Path(folder).iterdir()}
+
+
+def rows(folder, name):
+    with open(f"{folder}/{name}.csv", newline="") as file:
         return list(csv.DictReader(file))
 
 
@@ -51,79 +64,82 @@ def fits(point):
     )
 
 
-sweep("one", "1")
-sweep("many", "16")
-for name in ["runs.csv", "matches.csv", "resolved.csv", "unresolved.csv", "summary.txt"]:
-    assert Path("one", name).read_bytes() == Path("many", name).read_bytes(), f"{name} differs"
+def check_against_the_crash(folder):
+    whole, one_at_a_time = contents(folder), sweep("one", "1")
+    for name in CSV_FILES + ["summary.txt"]:
+        assert one_at_a_time[name] == whole[name], f"{name} differs"
 
-checksum = hashlib.sha256((EXAMPLE / "simulator").read_bytes()).hexdigest()
-record = json.loads(Path("many/simulator.json").read_text())
-assert record == {"program": str(EXAMPLE / "simulator"), "sha256": checksum}
+    checksum = hashlib.sha256((EXAMPLE / "simulator").read_bytes()).hexdigest()
+    assert json.loads(whole["simulator.json"]) == {"program": str(EXAMPLE / "simulator"), "sha256": checksum}
 
-runs = rows("runs")
-assert len({point_of(run) for run in runs}) == len(runs), "a point was run twice"
-assert all((run["result"] == "matches") == fits(point_of(run)) for run in runs)
-assert {point_of(row) for row in rows("matches")} == {point_of(run) for run in runs if fits(point_of(run))}
+    runs = rows(folder, "runs")
+    assert len({point_of(run) for run in runs}) == len(runs), "a point was run twice"
+    assert all((run["result"] == "matches") == fits(point_of(run)) for run in runs)
+    matches = {point_of(row) for row in rows(folder, "matches")}
+    assert matches == {point_of(run) for run in runs if fits(point_of(run))}
 
-everywhere = points_between((STUDY[axis]["from"], STUDY[axis]["to"]) for axis in AXES)
-fitting = set(filter(fits, everywhere))
-assert fitting and len(runs) < len(everywhere) / 5
+    everywhere = points_between((STUDY[axis]["from"], STUDY[axis]["to"]) for axis in AXES)
+    fitting = set(filter(fits, everywhere))
+    assert fitting and len(runs) < len(everywhere) / 5
 
-covered = set()
-for region in rows("resolved") + rows("unresolved"):
-    inside = points_between((region[f"{axis}_from"], region[f"{axis}_to"]) for axis in AXES)
-    covered |= inside
-    assert region["verdict"] != "ruled_out" or not inside & fitting, region
-    assert region["verdict"] != "matches" or inside <= fitting, region
-assert covered == everywhere
-
-
-def contents(folder):
-    return {path.name: path.read_bytes() for path in Path(folder).iterdir()}
+    covered = set()
+    for region in rows(folder, "resolved") + rows(folder, "unresolved"):
+        inside = points_between((region[f"{axis}_from"], region[f"{axis}_to"]) for axis in AXES)
+        covered |= inside
+        assert region["verdict"] != "ruled_out" or not inside & fitting, region
+        assert region["verdict"] != "matches" or inside <= fitting, region
+    assert covered == everywhere
 
 
-# With half the coarse steps, every earlier run is reused, and the reports are a fresh sweep's.
-halved = json.loads((EXAMPLE / "study.json").read_text())
-for axis in AXES:
-    halved[axis]["coarse_step"] /= 2
-Path("halved.json").write_text(json.dumps(halved))
-before = contents("many")
-sweep("fresh", "4", study="halved.json")
-sweep("continued", "16", "--reuse", "many", study="halved.json")
-fresh, continued = contents("fresh"), contents("continued")
-for name in ["runs.csv", "matches.csv", "resolved.csv", "unresolved.csv"]:
-    assert continued[name] == fresh[name], f"{name} differs with --reuse"
-assert continued["summary.txt"] == fresh["summary.txt"] + b"Reused from earlier sweeps: 1829 of 2003 runs\n"
-assert continued["journal.jsonl"].count(b'"event":"start"') == 2003 - 1829
-assert contents("many") == before
+def check_reuse_with_smaller_steps(folder):
+    halved = json.loads((EXAMPLE / "study.json").read_text())
+    for axis in AXES:
+        halved[axis]["coarse_step"] /= 2
+    Path("halved.json").write_text(json.dumps(halved))
+    before = contents(folder)
+    fresh = sweep("fresh", "4", study="halved.json")
+    continued = sweep("continued", "16", "--reuse", folder, study="halved.json")
+    for name in CSV_FILES:
+        assert continued[name] == fresh[name], f"{name} differs with --reuse"
+    assert continued["summary.txt"] == fresh["summary.txt"] + b"Reused from earlier sweeps: 1829 of 2003 runs\n"
+    assert continued["journal.jsonl"].count(b'"event":"start"') == 2003 - 1829
+    assert contents(folder) == before
 
-# The fifth match is run 238. Whatever --jobs is, nothing is launched after it.
-until_five = json.loads((EXAMPLE / "study.json").read_text()) | {"enough_matches": 5}
-Path("five.json").write_text(json.dumps(until_five))
-for jobs in ["1", "16"]:
-    sweep(f"five{jobs}", jobs, study="five.json")
-    five = contents(f"five{jobs}")
-    assert five["summary.txt"].startswith(b"Stopped at enough matches, with regions still to refine.\n")
-    assert five["runs.csv"].splitlines() == before["runs.csv"].splitlines()[: 1 + 238]
-    assert five["matches.csv"].splitlines() == before["matches.csv"].splitlines()[: 1 + 5]
-    assert five["journal.jsonl"].count(b'"event":"start"') == 238
 
-# Without the field, --reuse finishes it.
-sweep("finished", "16", "--reuse", "five16")
-finished = contents("finished")
-for name in ["runs.csv", "matches.csv", "resolved.csv", "unresolved.csv"]:
-    assert finished[name] == before[name], f"{name} differs once it's finished"
-assert finished["summary.txt"] == before["summary.txt"] + b"Reused from earlier sweeps: 238 of 1829 runs\n"
+def check_enough_matches(folder):
+    until_five = json.loads((EXAMPLE / "study.json").read_text()) | {"enough_matches": 5}
+    Path("five.json").write_text(json.dumps(until_five))
+    whole = contents(folder)
 
-# A spent budget rules out a region in which finishing the sweep finds matches, as README.md says.
-other = json.loads((EXAMPLE / "study.json").read_text())
-other["evidence"][0] |= {"measured": 17, "tolerance": 1.5}
-other["evidence"][1] |= {"measured": 39, "tolerance": 1}
-Path("short.json").write_text(json.dumps(other | {"budget": 300}))
-Path("ample.json").write_text(json.dumps(other))
-sweep("short", "16", study="short.json")
-sweep("ample", "16", "--reuse", "short", study="ample.json")
-short, ample = contents("short"), contents("ample")
-assert b"\n48,56,0.6,0.7,1.6,1.8,ruled_out" in short["resolved.csv"]
-assert ample["summary.txt"].startswith(b"Nothing is left to refine.\n")
-assert b",52,0.675,1.65," in ample["matches.csv"]
+    # The fifth match is run 238. Whatever --jobs is, nothing is launched after it.
+    for jobs in ["1", "16"]:
+        five = sweep(f"five{jobs}", jobs, study="five.json")
+        assert five["summary.txt"].startswith(b"Stopped at enough matches, with regions still to refine.\n")
+        assert five["runs.csv"].splitlines() == whole["runs.csv"].splitlines()[: 1 + 238]
+        assert five["matches.csv"].splitlines() == whole["matches.csv"].splitlines()[: 1 + 5]
+        assert five["journal.jsonl"].count(b'"event":"start"') == 238
+
+    finished = sweep("finished", "16", "--reuse", "five16")
+    for name in CSV_FILES:
+        assert finished[name] == whole[name], f"{name} differs once it's finished"
+    assert finished["summary.txt"] == whole["summary.txt"] + b"Reused from earlier sweeps: 238 of 1829 runs\n"
+
+
+def check_reopened_region():
+    other = json.loads((EXAMPLE / "study.json").read_text())
+    other["evidence"][0] |= {"measured": 17, "tolerance": 1.5}
+    other["evidence"][1] |= {"measured": 39, "tolerance": 1}
+    Path("short.json").write_text(json.dumps(other | {"budget": 300}))
+    Path("ample.json").write_text(json.dumps(other))
+    short = sweep("short", "16", study="short.json")
+    ample = sweep("ample", "16", "--reuse", "short", study="ample.json")
+    assert b"\n48,56,0.6,0.7,1.6,1.8,ruled_out" in short["resolved.csv"]
+    assert ample["summary.txt"].startswith(b"Nothing is left to refine.\n")
+    assert b",52,0.675,1.65," in ample["matches.csv"]
+
+
+sweep("whole", "16")
+check_against_the_crash("whole")
+check_reuse_with_smaller_steps("whole")
+check_enough_matches("whole")
+check_reopened_region()
