@@ -1,8 +1,10 @@
 // The owner's cases, each with all that it prints.
 import exec { Script }
 import server/scenarios
-import ./helpers { crash, narrow_study, skid_of, usual_skids }
-import ./machine { expect_summary, on_machine, script_skids, script_speed }
+import ./helpers { crash, hang, narrow_study, narrow_summary, skid_of, usual_skids }
+import ./machine {
+  expect_refusal, expect_summary, has_folder, on_machine, rows_of, script_skids, script_speed,
+}
 
 with scenarios
 
@@ -192,5 +194,75 @@ test "a thin band of failed runs is followed until the budget runs out" {
 
       """
     expect_summary(source, "--out out --jobs 8", summary, program: "sh")
+  })
+}
+
+test "a match has to fit every measurement, and a value on a limit fits" {
+  on_machine([], () => {
+    offsets: [F64] = [0.2, 0.3, 0.5, 0.6, 0.75, 0.78, 0.8, 0.9, 1.2]
+    skids: [F64] = [8, 9, 10, 11, 12, 13, 13.5, 14, 14.4]
+    for at, skid in skids {
+      output = "\{\"offset\": {offsets[at]}, \"skid\": {skid}}\n"
+      script_speed("sh", 40 + 5 * at, Script { steps: [:stdout(output)] })
+    }
+
+    source = narrow_study.replace(`}]`, `}, {"name": "offset", "measured": 0.7, "tolerance": 0.1}]`)
+    expect_summary(source, "--out out", narrow_summary, program: "sh")
+  })
+}
+
+test "a hang that a retry mends costs a run, and both attempts are listed" {
+  with_usual_skids(() => {
+    Exec.register_once("sh", hang, ["70"])
+    summary = narrow_summary.replace("Runs: 6", "Runs: 7")
+    expect_summary(narrow_study, "--out out", summary, program: "sh")
+    at_70 = rows_of("out/runs.csv").filter(row => row[1] == "70")
+    expect at_70.map(row => row[5]) == ["hung", "matches"]
+    expect has_folder("out")
+  })
+}
+
+test "a hang that the budget leaves no room to retry isn't ruled out" {
+  with_usual_skids(() => {
+    script_speed("sh", 80, hang)
+    source = narrow_study
+      .replace(`"fine_step": 5`, `"fine_step": 20`)
+      .replace(`"budget": 20`, `"budget": 3`)
+    summary = """
+      The budget ran out before a run that hung could be retried.
+      Runs: 3 of a budget of 3
+      Samples: 0 matching, 2 contradicting, 1 with no answer
+      Resolved regions: 0 matches, 1 ruled_out
+      Unresolved regions: 0 boundary, 1 failed_run, 0 unfinished
+      Matching samples: none
+      Not ruled out: within speed 60 to 80, grip 0.7, reaction 1
+      Caution: a match can hide between samples, in ruled-out regions as wide as speed 20. Check with smaller steps.
+
+      """
+    expect_summary(source, "--out out", summary, program: "sh")
+  })
+}
+
+test "a measurement that the simulator never gives rules nothing out" {
+  with_usual_skids(() => {
+    summary = """
+      Nothing is left to refine, but some simulations failed.
+      Runs: 3 of a budget of 20
+      Samples: 0 matching, 0 contradicting, 3 with no answer
+      Resolved regions: 0 matches, 0 ruled_out
+      Unresolved regions: 0 boundary, 2 failed_run, 0 unfinished
+      Matching samples: none
+      Not ruled out: within speed 40 to 80, grip 0.7, reaction 1
+
+      """
+    expect_summary(narrow_study.replace(`"skid"`, `"skid_m"`), "--out out", summary, program: "sh")
+  })
+}
+
+test "a budget that doesn't cover the coarse grid is refused, and no folder is created" {
+  with_usual_skids(() => {
+    source = narrow_study.replace(`"budget": 20`, `"budget": 2`)
+    expect_refusal(source, "--out out", "budget", program: "sh")
+    expect not has_folder("out")
   })
 }

@@ -67,6 +67,19 @@ pub const line_study = """
 // Only the skids from 13.5 to 14.5 match.
 pub const narrow_study = line_study.replace(`12, "tolerance": 2.5`, `14, "tolerance": 0.5`)
 
+// What narrow_study gives with the usual skids.
+pub const narrow_summary = """
+  Nothing is left to refine.
+  Runs: 6 of a budget of 20
+  Samples: 1 matching, 5 contradicting, 0 with no answer
+  Resolved regions: 0 matches, 3 ruled_out
+  Unresolved regions: 2 boundary, 0 failed_run, 0 unfinished
+  Matching samples: within speed 70, grip 0.7, reaction 1
+  Not ruled out: within speed 65 to 75, grip 0.7, reaction 1
+  Caution: a match can hide between samples, in ruled-out regions as wide as speed 20. Check with smaller steps.
+
+  """
+
 // No two axes have a value or a step in common, so a report that mixes them up is noticed.
 pub const box_study = """
   \{

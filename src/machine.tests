@@ -1,7 +1,7 @@
 // Helpers for the tests that run the real main on a simulated machine.
 import csv
 import exec { Script }
-import server/scenarios { CommandResult, read_file, run_command, write_file }
+import server/scenarios { CommandResult, main_host, read_file, run_command, write_file }
 import ./helpers { skid_of }
 import ./main
 
@@ -36,6 +36,12 @@ pub fn expect_summary(source: Str, options: Str, summary: Str, program: Str = ".
 pub fn expect_refusal(source: Str, options: Str, word: Str, program: Str = "./sh") {
   result = sweep_with(source, options, program)
   expect result.exit_code == 2 and result.stdout == "" and result.stderr.contains(word)
+}
+
+pub fn has_folder(path: Str) -> Bool {
+  var is_there = false
+  main_host().edit_disk(disk => { is_there = disk.folders.has(path) })
+  is_there
 }
 
 pub fn text_of(path: Str) -> Text { read_file(path) else panic("{path} is missing") }

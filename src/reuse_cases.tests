@@ -2,22 +2,12 @@
 import exec { Script }
 import json
 import server/scenarios { read_file, write_file }
-import ./helpers { crash, line_study, narrow_study }
-import ./machine { expect_refusal, expect_summary, on_machine, script_speed }
+import ./helpers { crash, line_study, narrow_study, narrow_summary, usual_skids }
+import ./machine {
+  expect_refusal, expect_summary, has_folder, on_machine, script_skids, script_speed,
+}
 
 with scenarios
-
-const narrow_summary = """
-  Nothing is left to refine.
-  Runs: 6 of a budget of 20
-  Samples: 1 matching, 5 contradicting, 0 with no answer
-  Resolved regions: 0 matches, 3 ruled_out
-  Unresolved regions: 2 boundary, 0 failed_run, 0 unfinished
-  Matching samples: within speed 70, grip 0.7, reaction 1
-  Not ruled out: within speed 65 to 75, grip 0.7, reaction 1
-  Caution: a match can hide between samples, in ruled-out regions as wide as speed 20. Check with smaller steps.
-
-  """
 
 fn output_of(skid: Str, rest: Str) -> Text { "\{\"skid\": {skid}, \"rest\": {rest}}\n" }
 
@@ -167,5 +157,36 @@ test "a folder with another checksum is refused" {
     write_file("first/simulator.json", "\{\"program\":\"./sh\",\"sha256\":\"{checksum}\"}\n")
     expect_refusal(narrow_study, "--out seventh --reuse second --reuse first", "checksum")
     expect read_file("seventh/study.json") is none
+  })
+}
+
+fn study_with_limit(max_output_bytes: Int) -> Text {
+  narrow_study.replace(`"budget"`, "\"max_output_bytes\": {max_output_bytes}, \"budget\"")
+}
+
+test "an answer over a lower limit is run again, and no results go inside a reused folder" {
+  on_machine([("sh", "a shell")], () => {
+    script_skids("./sh", usual_skids)
+    for (speed, log_size) in [(60, 40), (65, 41), (80, 40)] {
+      log = exec.ScriptStep.stderr("x".repeat(log_size))
+      script_speed("./sh", speed, Script { steps: [log, :stdout("\{\"skid\": {speed / 5}}\n")] })
+    }
+
+    expect_summary(study_with_limit(41), "--out first", narrow_summary)
+    summary = """
+      Nothing is left to refine, but some simulations failed.
+      Runs: 6 of a budget of 20
+      Samples: 1 matching, 4 contradicting, 1 with no answer
+      Resolved regions: 0 matches, 2 ruled_out
+      Unresolved regions: 1 boundary, 2 failed_run, 0 unfinished
+      Matching samples: within speed 70, grip 0.7, reaction 1
+      Not ruled out: within speed 60 to 75, grip 0.7, reaction 1
+      Caution: a match can hide between samples, in ruled-out regions as wide as speed 20. Check with smaller steps.
+      Reused from earlier sweeps: 5 of 6 runs
+
+      """
+    expect_summary(study_with_limit(40), "--out second --reuse first", summary)
+    expect_refusal(study_with_limit(40), "--out first/more --reuse first", "inside")
+    expect has_folder("first") and not has_folder("first/more")
   })
 }
