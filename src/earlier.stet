@@ -51,9 +51,9 @@ pub fn Earlier.new(program: Str) -> Earlier { Earlier { program } }
 
 pub fn Earlier.add(edit self, study: Study, answer: Answer) {
   claim @taken
-    == if judge(study, answer) is some(judged) { old @taken + [judged] } else { old @taken }
+    == if screen(study, answer) is some(judged) { old @taken + [judged] } else { old @taken }
 
-  judged = judge(study, answer) else return
+  judged = screen(study, answer) else return
   @taken = proof_only(@taken + [judged])
   if judged.outcome().matches() { _ = @fitting.add(judged.answer) }
   if edit @known.get(answer.place) is some(known) {
@@ -63,8 +63,9 @@ pub fn Earlier.add(edit self, study: Study, answer: Answer) {
   }
 }
 
-// Returns none if today's study would have called the run a failure, however long it took.
-fn judge(study: Study, answer: Answer) -> Judged? {
+// Judges the answer, or returns none if it's to be ignored: today's study would have called its run
+// a failure, however long it took.
+fn screen(study: Study, answer: Answer) -> Judged? {
   claim (result is not none)
     == (answer.output.size <= study.max_output_bytes
       and answer.errors.size <= study.max_output_bytes

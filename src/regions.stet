@@ -245,7 +245,7 @@ fn as_region(cell: Cell, coarse: Steps, samples: [Sample]) -> Region? {
     return Region { cell, verdict: :unfinished, wanted, can_wait }
   }
 
-  if must_split { none } else { Region { cell, verdict: judge(samples) } }
+  if must_split { none } else { Region { cell, verdict: verdict_of(samples) } }
 }
 
 fn survey_parts(parts: [Cell], coarse: Steps, samples: [Sample]) -> List<Region> {
@@ -276,8 +276,8 @@ fn only_some_answered(samples: [Sample]) -> Bool {
   samples.any(sample => sample.is_answered()) and samples.any(sample => not sample.is_answered())
 }
 
-// Judges a cell whose corners have all been run, and which won't be split.
-fn judge(samples: [Sample]) -> Verdict {
+// Gives the verdict on a cell whose corners have all been run, and which won't be split.
+fn verdict_of(samples: [Sample]) -> Verdict {
   claim every sample in samples { supports(sample, result) }
 
   if not samples.all(sample => sample.is_answered()) { return :failed_run }
