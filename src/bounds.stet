@@ -39,18 +39,35 @@ pub fn Bounds.around(places: [Place]) -> Bounds? {
   }
 }
 
-// Returns the places that are in any of the boxes, once for each box. There may be 100,000 of each,
-// so it narrows the places down as it halves the boxes. That's quick if neighbors are listed
-// together, as a survey's regions are.
-pub fn places_within(boxes: [Bounds], places: [Place]) -> List<Place> {
+// Returns the places that are in any of the boxes.
+pub fn places_within(boxes: [Bounds], places: [Place]) -> Set<Place> {
   claim every place: Place {
     result.has(place) == (places.has(place) and any box in boxes { is_within(place, box) })
   }
 
-  if places.is_empty() { return [] }
-  if boxes is [box] { return places.filter(place => box.contains(place)) }
-  all = Bounds.around(boxes.map(box => box.low) + boxes.map(box => box.high)) else return []
+  var found = Set<Place>()
+  add_places_within(edit found, boxes, places)
+  found
+}
+
+// There may be 100,000 boxes and as many places, so this narrows the places down as it halves the
+// boxes. That's quick if neighbors are listed together, as a survey's regions are.
+fn add_places_within(edit found: Set<Place>, boxes: [Bounds], places: [Place]) {
+  claim every place: Place {
+    found.has(place)
+      == ((old found).has(place)
+        or (places.has(place) and any box in boxes { is_within(place, box) }))
+  }
+
+  if places.is_empty() { return }
+  if boxes is [box] {
+    found.extend(places.filter(place => box.contains(place)))
+    return
+  }
+
+  all = Bounds.around(boxes.map(box => box.low) + boxes.map(box => box.high)) else return
   nearby = places.filter(place => all.contains(place))
   half = boxes.size / 2
-  places_within(boxes[..half], nearby) + places_within(boxes[half..], nearby)
+  add_places_within(edit found, boxes[..half], nearby)
+  add_places_within(edit found, boxes[half..], nearby)
 }

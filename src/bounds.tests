@@ -6,7 +6,7 @@ fn place_of(digits: [Digit; 3]) -> Place {
   Place { speed: Amount(digits[0]), grip: Amount(digits[1]), reaction: Amount(digits[2]) }
 }
 
-test "each place is found once for each box that has it" (
+test "a place is found just when some box has it" (
   corners: List<[Digit; 3]>,
   spots: List<[Digit; 3]>,
 ) {
@@ -18,5 +18,5 @@ test "each place is found once for each box that has it" (
 
   places = spots.map(spot => place_of(spot))
   expect places_within(boxes, places)
-    == boxes.flat_map(box => places.filter(place => box.contains(place)))
+    == Set.of(places.filter(place => boxes.any(box => box.contains(place))))
 }

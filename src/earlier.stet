@@ -108,7 +108,7 @@ pub fn Earlier.fits_ruled_out(self, study: Study, regions: [Region]) -> List<Fro
   ruled_out = regions.filter(region => region.verdict is :ruled_out)
   boxes = ruled_out.map(region => Bounds.of_cell(study, region.cell))
   fitting = @fitting.keys()
-  places = Set.of(places_within(boxes, fitting.map(answer => answer.place)))
+  places = places_within(boxes, fitting.map(answer => answer.place))
   prove every answer in fitting {
     places.has(answer.place) == any box in boxes { is_within(answer.place, box) }
   }
