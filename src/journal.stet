@@ -31,69 +31,63 @@ pub type Journal { file: io.File }
 pub fn Journal.new(take file: io.File) -> Journal { Journal { file } }
 
 pub fn Journal.note_start(self, scenario: Scenario, attempt: Int) {
-  claim if succeeds { io.File.add returned _ and io.File.sync returned _ }
-  claim if succeeds { Journal.append returned _ }
-  claim Journal.append.calls.size <= 1
-  claim before Journal.append(_, line) {
+  claim if succeeds { Journal.write_synced returned _ }
+  claim Journal.write_synced.calls.size <= 1
+  claim before Journal.write_synced(_, line) {
     line.event == "start" and names_run(line, scenario, attempt)
   }
 
-  @append(entry("start", scenario, attempt))
+  @write_synced(entry("start", scenario, attempt))
 }
 
 pub fn Journal.note_end(self, scenario: Scenario, attempt: Int, run: Run) {
-  claim if succeeds { Journal.append returned _ }
-  claim Journal.append.calls.size <= 1
-  claim before Journal.append(_, line) {
+  claim if succeeds { Journal.write_synced returned _ }
+  claim Journal.write_synced.calls.size <= 1
+  claim before Journal.write_synced(_, line) {
     line.event == run.outcome.label()
       and line.why == run.outcome.why()
       and names_run(line, scenario, attempt)
   }
 
-  claim before Journal.append(_, line) { line.stdout == run.output and line.stderr == run.errors }
-
-  start = entry(run.outcome.label(), scenario, attempt)
-  @append(Entry { ..start, why: run.outcome.why(), stdout: run.output, stderr: run.errors })
-}
-
-pub fn Journal.note_reuse(self, scenario: Scenario, answer: Answer) {
-  claim if succeeds { Journal.append returned _ }
-  claim Journal.append.calls.size <= 1
-  claim before Journal.append(_, line) {
-    line.event == "reused" and names_run(line, scenario, 1) and passes_on(line, answer)
+  claim before Journal.write_synced(_, line) {
+    line.stdout == run.output and line.stderr == run.errors
   }
 
-  @append(entry_of_answer("reused", scenario, answer))
+  start = entry(run.outcome.label(), scenario, attempt)
+  @write_synced(Entry { ..start, why: run.outcome.why(), stdout: run.output, stderr: run.errors })
+}
+
+pub fn Journal.note_reuse(self, answer: Answer) {
+  claim if succeeds { Journal.write_synced returned _ }
+  claim Journal.write_synced.calls.size <= 1
+  claim before Journal.write_synced(_, line) { line.event == "reused" and passes_on(line, answer) }
+
+  @write_synced(entry_of_answer("reused", answer))
 }
 
 // Passes on earlier answers that weren't reused. There may be 100,000, so they share one sync.
 pub fn Journal.note_kept(self, answers: [Frozen<Answer>]) {
   claim if succeeds {
     every answer in answers {
-      any Journal.write(_, line) returned _ {
-        line.event == "kept"
-          and names_run(line, answer.place.scenario(), 1)
-          and passes_on(line, answer.value)
+      any Journal.write_unsynced(_, line) returned _ {
+        line.event == "kept" and passes_on(line, answer.value)
       }
     }
   }
 
   claim if succeeds {
-    after Journal.write(_, _) returned _ { io.File.sync returned _ }
+    after Journal.write_unsynced(_, _) returned _ { io.File.sync returned _ }
   }
 
   if answers.is_empty() { return }
-  tasks.uncanceled(forever, () => {
-    for answer in answers {
-      @write(entry_of_answer("kept", answer.place.scenario(), answer.value))
-    }
-
-    @file.sync()
+  @sync_after(() => {
+    for answer in answers { @write_unsynced(entry_of_answer("kept", answer.value)) }
   })
 }
 
 spec fn passes_on(line: Entry, answer: Answer) -> Bool {
-  line.ran == answer.ran
+  names_run(line, answer.place.scenario(), 1)
+    and line.ran == answer.ran
     and line.program == answer.program
     and line.stdout == answer.output
     and line.stderr == answer.errors
@@ -111,13 +105,12 @@ fn entry(event: Str, scenario: Scenario, attempt: Int) -> Entry {
   Entry { time: Clock.now(), event, speed, grip, reaction, attempt }
 }
 
-fn entry_of_answer(event: Str, scenario: Scenario, answer: Answer) -> Entry {
-  Answer { ran, program, output, errors, .. } = answer
-  Entry { ..entry(event, scenario, 1), stdout: output, stderr: errors, ran, program }
+fn entry_of_answer(event: Str, answer: Answer) -> Entry {
+  Answer { place, ran, program, output, errors } = answer
+  Entry { ..entry(event, place.scenario(), 1), stdout: output, stderr: errors, ran, program }
 }
 
-// This also works in a task that's been canceled, since a run that was stopped is still a run.
-fn Journal.append(self, line: Entry) {
+fn Journal.write_synced(self, line: Entry) {
   // The whole line is written, and then synced.
   claim if succeeds {
     last io.File.add(_, bytes) returned _ and bytes == "{json.encode(line)}\n"
@@ -127,13 +120,19 @@ fn Journal.append(self, line: Entry) {
     after io.File.add(_, _) returned _ { io.File.sync returned _ }
   }
 
+  @sync_after(() => @write_unsynced(line))
+}
+
+// Every line is saved through this. It also works in a task that's been canceled, since a run that
+// was stopped is still a run.
+fn Journal.sync_after(self, write_lines: fn() fails io.Error) {
   tasks.uncanceled(forever, () => {
-    @write(line)
+    write_lines()
     @file.sync()
   })
 }
 
-fn Journal.write(self, line: Entry) {
+fn Journal.write_unsynced(self, line: Entry) {
   claim if succeeds {
     last io.File.add(_, bytes) returned _ and bytes == "{json.encode(line)}\n"
   }

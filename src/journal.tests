@@ -90,8 +90,7 @@ test "an answer that was reused keeps the time of its run" {
 test "an answer that's reused again gets the same line, with today's time" {
   sim.set_max_delay(0ms)
   journal = Journal.new(io.open_to_write("journal"))
-  scenario = Scenario { speed: "52.5", grip: "0.7", reaction: "1" }
-  journal.note_reuse(scenario, answer_in(reused_line, "./sim") else panic("it's an answer"))
+  journal.note_reuse(answer_in(reused_line, "./sim") else panic("it's an answer"))
   expect io.read_text("journal")
     == reused_line.replace("2027-01-06T10:00:00Z", "{Clock.now()}") + "\n"
 }

@@ -22,8 +22,16 @@ claim never uses simulator.launch except [sweep.Sweep.run_once]
 claim never uses sweep.Sweep.run_once except [sweep.Sweep.run]
 
 // Nothing else adds a line to the journal.
-claim never uses journal.Journal.write except [journal.Journal.append, journal.Journal.note_kept]
-claim never uses journal.Journal.append except [sweep.Sweep.run_once, journal.Journal.note_reuse]
+claim never uses journal.Journal.write_unsynced except [
+  journal.Journal.write_synced,
+  journal.Journal.note_kept,
+]
+
+claim never uses journal.Journal.write_synced except [
+  sweep.Sweep.run_once,
+  journal.Journal.note_reuse,
+]
+
 claim never uses journal.Journal.note_reuse except [sweep.Sweep.run]
 claim never uses journal.Journal.note_kept except [save_reports]
 
@@ -31,7 +39,7 @@ claim never uses journal.Journal.note_kept except [save_reports]
 // of its folder may belong to another sweep. Only the simulator's file is read again by its name.
 claim never uses files except [
   prepare,
-  journal.Journal.append,
+  journal.Journal.write_synced,
   journal.Journal.note_kept,
   io.Folder.save,
   simulator.launch,

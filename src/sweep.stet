@@ -291,8 +291,8 @@ fn Sweep.run_point(self, point: Point, attempts: Attempts) -> Sample {
       and Journal.note_reuse returned _
   }
 
-  claim before Journal.note_reuse(_, scenario, answer) {
-    scenario == @study.scenario_at(point) and @reusable_at(point)?.answer.value == answer
+  claim before Journal.note_reuse(_, answer) {
+    answer.place == @study.place_at(point) and @reusable_at(point)?.answer.value == answer
   }
 
   claim if succeeds {
@@ -308,7 +308,7 @@ fn Sweep.run_point(self, point: Point, attempts: Attempts) -> Sample {
 
   scenario = @study.scenario_at(point)
   if @reusable_at(point) is some(judged) {
-    @journal.note_reuse(scenario, judged.answer.value)
+    @journal.note_reuse(judged.answer.value)
     return Sample { point, outcome: judged.outcome() }
   }
 
