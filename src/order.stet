@@ -10,9 +10,7 @@ pub spec fn Plan.terms(self) -> Terms {
   Terms { grid: @grid, budget: @budget, attempts: @attempts, enough_matches: @enough_matches }
 }
 
-spec fn unspent(terms: Terms, made: [Sample]) -> Int {
-  terms.budget - made.sum(sample => sample.retries + 1)
-}
+spec fn unspent(terms: Terms, made: [Sample]) -> Int { terms.budget - total_runs(made) }
 
 pub spec fn match_count(made: [Sample]) -> Int { made.count(sample => has_full_fit(sample)) }
 
@@ -39,7 +37,7 @@ spec fn queue(grid: Grid, made: [Sample]) -> [Point] {
 
 // The point was tried until it stopped hanging or had no attempts left, and no more than that.
 pub spec fn is_settled(sample: Sample, attempts: Int) -> Bool {
-  sample.retries < attempts and (sample.outcome is not :hung or sample.retries + 1 == attempts)
+  runs_of(sample) <= attempts and (sample.outcome is not :hung or runs_of(sample) == attempts)
 }
 
 spec fn comes_next(terms: Terms, made: [Sample], sample: Sample) -> Bool {

@@ -8,7 +8,7 @@ part order
 
 import ./grid { Grid, Point, has_no_repeats }
 import ./regions { Region, Surveyor, due_among, regions_for, survey }
-import ./samples { Outcome, Sample, has_full_fit }
+import ./samples { Outcome, Sample, has_full_fit, runs_of, total_runs }
 
 pub type Attempts = Size where it >= 1
 pub type EnoughMatches = Int where it >= 1
@@ -36,7 +36,7 @@ pub type Plan {
   claim @done <= @round.size
   claim every at in @done..@round.size { not @sampled.has(@round[at]) }
   claim has_no_repeats(@round)
-  claim @spent == @sampled.values().sum(sample => sample.retries + 1)
+  claim @spent == total_runs(@sampled.values())
   claim @matched == match_count(@sampled.values())
   claim if @enough_matches is some(enough) { @matched <= enough }
   // A point's result is never replaced or dropped.
@@ -114,11 +114,11 @@ pub fn Plan.record(edit self, batch: Batch, samples: [Sample]) {
   proved require batch.points.is_prefix_of(@waiting())
   proved require @has_room_for(samples.size)
   proved require every sample in samples { batch.points.has(sample.point) }
-  proved require @spent + samples.sum(sample => sample.retries + 1) <= @budget
+  proved require @spent + total_runs(samples) <= @budget
   proved require every sample in samples { not @sampled.has(sample.point) }
   proved require has_no_repeats(samples.map(sample => sample.point))
   claim @sampled.values() == (old @sampled).values() + samples
-  claim @spent == old @spent + samples.sum(sample => sample.retries + 1)
+  claim @spent == old @spent + total_runs(samples)
   claim every sample in samples { @sampled.get(sample.point) == sample }
   claim every point, sample in @sampled {
     (old @sampled).get(point) == sample or samples.has(sample)

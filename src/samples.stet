@@ -50,6 +50,11 @@ pub fn Sample.matches(self) -> Bool { @outcome.matches() }
 
 pub fn Sample.contradicts(self) -> Bool { @is_answered() and not @matches() }
 
+// Claims count runs with these two, so that a slip in Sample.run_count can't change them too.
+pub spec fn runs_of(sample: Sample) -> Int { sample.retries + 1 }
+
+pub spec fn total_runs(samples: [Sample]) -> Int { samples.sum(sample => runs_of(sample)) }
+
 pub spec fn has_answer(sample: Sample) -> Bool { sample.outcome is :answered(_) }
 
 pub spec fn has_miss(sample: Sample) -> Bool {

@@ -7,7 +7,7 @@ import ./earlier { Earlier, Judged }
 import ./grid { Point, has_no_repeats }
 import ./journal { Journal }
 import ./plan { Attempts, Batch, Plan, Terms, is_settled, is_whole_sweep, match_count }
-import ./samples { Outcome, Sample }
+import ./samples { Outcome, Sample, runs_of, total_runs }
 import ./simulator
 import ./study { Scenario, Study }
 
@@ -102,13 +102,10 @@ pub fn Sweep.run(self) -> (Plan, Ending) {
 // The samples are in the batch's order, whatever order they finish in.
 fn Sweep.run_batch(self, batch: Batch) -> List<Sample> {
   claim if succeeds {
-    simulator.launch.calls.size + Journal.note_reuse.calls.size
-      == result.sum(sample => sample.retries + 1)
+    simulator.launch.calls.size + Journal.note_reuse.calls.size == total_runs(result)
   }
 
-  claim if succeeds {
-    result.sum(sample => sample.retries + 1) <= batch.points.size * batch.attempts
-  }
+  claim if succeeds { total_runs(result) <= batch.points.size * batch.attempts }
 
   claim if succeeds {
     Sweep.run_once never failed and Journal.note_reuse never failed
@@ -162,7 +159,7 @@ fn Sweep.run_points(self, points: [Point], attempts: Attempts) -> List<Sample?> 
   claim if succeeds { are_slots_of(result, points) }
   claim if succeeds {
     simulator.launch.calls.size + Journal.note_reuse.calls.size
-      == run_count(result)
+      == runs_in_slots(result)
       <= points.size * attempts
   }
 
@@ -212,8 +209,8 @@ spec fn are_slots_of(made: [Sample?], points: [Point]) -> Bool {
   }
 }
 
-spec fn run_count(made: [Sample?]) -> Int {
-  made.sum(slot => if slot is some(sample) { sample.retries + 1 } else { 0 })
+spec fn runs_in_slots(made: [Sample?]) -> Int {
+  made.sum(slot => if slot is some(sample) { runs_of(sample) } else { 0 })
 }
 
 // Puts the two kinds of sample back in the order of the points.
@@ -221,7 +218,7 @@ fn Sweep.in_order(self, points: [Point], reused: [Sample?], launched: [Sample?])
   proved require are_slots_of(reused, points.filter(point => @can_reuse(point)))
   proved require are_slots_of(launched, points.filter(point => not @can_reuse(point)))
   claim are_slots_of(result, points)
-  claim run_count(result) == run_count(reused) + run_count(launched)
+  claim runs_in_slots(result) == runs_in_slots(reused) + runs_in_slots(launched)
   claim every slot: Sample? { result.has(slot) == (reused.has(slot) or launched.has(slot)) }
 
   var made = List<Sample?>(), reuses = 0
@@ -230,7 +227,8 @@ fn Sweep.in_order(self, points: [Point], reused: [Sample?], launched: [Sample?])
     invariant at - reuses == points[..at].filter(each => not @can_reuse(each)).size
     invariant reuses <= reused.size and at - reuses <= launched.size
     invariant are_slots_of(made, points[..at])
-    invariant run_count(made) == run_count(reused[..reuses]) + run_count(launched[..at - reuses])
+    invariant runs_in_slots(made)
+      == runs_in_slots(reused[..reuses]) + runs_in_slots(launched[..at - reuses])
     invariant every slot: Sample? {
       made.has(slot) == (reused[..reuses].has(slot) or launched[..at - reuses].has(slot))
     }
@@ -252,7 +250,7 @@ fn Sweep.in_order(self, points: [Point], reused: [Sample?], launched: [Sample?])
 // Leaving out the points that were skipped adds no point, and repeats none.
 proof fn keeps_points_apart(points: [Point], made: [Sample?]) {
   require are_slots_of(made, points)
-  claim made.filter_map(slot => slot).sum(sample => sample.retries + 1) == run_count(made)
+  claim total_runs(made.filter_map(slot => slot)) == runs_in_slots(made)
   claim every sample in made.filter_map(slot => slot) { points.has(sample.point) }
   claim if has_no_repeats(points) {
     has_no_repeats(made.filter_map(slot => slot).map(sample => sample.point))
@@ -301,9 +299,9 @@ fn Sweep.run_point(self, point: Point, attempts: Attempts) -> Sample {
 
   claim if succeeds and is_stopped never returned true { is_settled(result, attempts) }
   claim simulator.launch.calls.size <= attempts
-  claim if succeeds { result.point == point and result.retries < attempts }
+  claim if succeeds { result.point == point and runs_of(result) <= attempts }
   claim if succeeds {
-    simulator.launch.calls.size + Journal.note_reuse.calls.size == result.retries + 1
+    simulator.launch.calls.size + Journal.note_reuse.calls.size == runs_of(result)
   }
 
   scenario = @study.scenario_at(point)
