@@ -37,7 +37,7 @@ pub fn describe(
     """
   if caution(study, regions) is some(line) { text.add("{line}\n") }
   if earlier is some(found) {
-    // A point is run only if it has no answer to reuse, as Sweep.run_point claims.
+    // A point is run only if it has no answer to reuse, as Sweep.run_batch claims.
     reused = samples.filter_map(sample => found.reusable_at(study.place_at(sample.point)))
     text.add("Reused from earlier sweeps: {reused.size} of {runs} runs\n")
     renamed = reused.count(judged => judged.answer.program != found.program)

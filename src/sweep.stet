@@ -1,4 +1,6 @@
 // Carries out a plan, with several simulators running at once.
+part slots
+
 import exec
 import io
 import system
@@ -7,7 +9,7 @@ import ./earlier { Earlier, Judged }
 import ./grid { Point, has_no_repeats }
 import ./journal { Journal }
 import ./plan { Attempts, Batch, Plan, Terms, is_settled, is_whole_sweep, match_count }
-import ./samples { Outcome, Sample, runs_of, total_runs }
+import ./samples { Outcome, Sample, has_answer, runs_of, total_runs }
 import ./simulator
 import ./study { Scenario, Study }
 
@@ -33,14 +35,12 @@ pub fn Sweep.run(self) -> (Plan, Ending) {
     Sweep.run_once never failed and Journal.note_reuse never failed
   }
 
-  // The plan has just the samples that the runs gave.
+  // The plan has just the samples that the runs and the reused answers gave.
   claim if succeeds {
-    every _, sample in result.0.sampled { Sweep.run_point returned sample }
+    every _, sample in result.0.sampled { was_given(sample) }
   }
 
-  claim if succeeds {
-    every Sweep.run_point(_, point, _) returned sample { result.0.sampled.get(point) == sample }
-  }
+  claim if succeeds { has_all_given(result.0.sampled) }
 
   // Whatever `jobs` is, and however the runs overlap, the samples are those of one run at a time.
   spec terms = Terms {
@@ -66,8 +66,8 @@ pub fn Sweep.run(self) -> (Plan, Ending) {
   }
 
   // One point's hang or crash never stops another's run. Nothing here races a task or gives it a
-  // deadline, and only stop_other_runs cancels one. Sweep.run_points says when it may.
-  claim never uses stop_other_runs except [Sweep.run_points]
+  // deadline, and only stop_other_runs cancels one. Sweep.run_side_by_side says when.
+  claim never uses stop_other_runs except [Sweep.run_side_by_side]
   claim never uses tasks except [
     stop_other_runs,
     tasks.map,
@@ -81,11 +81,8 @@ pub fn Sweep.run(self) -> (Plan, Ending) {
   while progress.next_batch() is some(batch) {
     invariant if is_stopped never returned true { progress.is_on_course() }
 
-    // The plan has only what the runs gave, and all of it.
-    invariant every _, sample in progress.sampled { Sweep.run_point returned sample }
-    invariant every Sweep.run_point(_, point, _) returned sample {
-      progress.sampled.get(point) == sample
-    }
+    invariant every _, sample in progress.sampled { was_given(sample) }
+    invariant has_all_given(progress.sampled)
 
     made = @run_batch(batch)
     progress.record(batch, made)
@@ -97,6 +94,16 @@ pub fn Sweep.run(self) -> (Plan, Ending) {
   }
 
   (progress, :finished)
+}
+
+spec fn was_given(sample: Sample) -> Bool {
+  Sweep.reuse_answer returned sample or Sweep.run_with_retries returned sample
+}
+
+// Each sample that was given is here, under the point that it was asked for.
+spec fn has_all_given(sampled: Map<Point, Sample>) -> Bool {
+  every Sweep.reuse_answer(_, point, _) returned sample { sampled.get(point) == sample }
+    and every Sweep.run_with_retries(_, point, _) returned sample { sampled.get(point) == sample }
 }
 
 // The samples are in the batch's order, whatever order they finish in.
@@ -127,146 +134,152 @@ fn Sweep.run_batch(self, batch: Batch) -> List<Sample> {
       and every sample in result { is_settled(sample, batch.attempts) }
   }
 
-  // The samples are just those that the runs gave.
+  // The samples are just those that the runs and the reused answers gave.
   claim if succeeds {
-    every sample in result { Sweep.run_point(attempts: batch.attempts) returned sample }
+    every sample in result {
+      Sweep.reuse_answer returned sample
+        or Sweep.run_with_retries(attempts: batch.attempts) returned sample
+    }
   }
 
   claim if succeeds {
-    every Sweep.run_point(_, point, _) returned sample {
+    every Sweep.reuse_answer(_, point, _) returned sample {
       result.has(sample) and sample.point == point
     }
   }
+
+  claim if succeeds {
+    every Sweep.run_with_retries(_, point, _) returned sample {
+      result.has(sample) and sample.point == point
+    }
+  }
+
+  // Nothing is launched for a point that has an answer to reuse.
+  claim before Sweep.run_with_retries(_, point, _) { @reusable_at(point) is none }
 
   // Tasks share one core, and writing out earlier answers can keep it busy for seconds. A simulator
   // would wait that long for its output to be read, while its timeout ran. So those answers go
   // first.
-  reused = @run_points(batch.points.filter(point => @can_reuse(point)), batch.attempts)
-  launched = @run_points(batch.points.filter(point => not @can_reuse(point)), batch.attempts)
-  made = @in_order(batch.points, reused, launched)
+  slots = @fill_from_earlier(batch.points)
+  launched = @run_side_by_side(waiting_points(slots), batch.attempts)
+  made = fill_in(slots, launched)
 
   // This keeps the proof that no point is skipped from needing a long search.
   prove if is_stopped never returned true {
-    every slot in made { slot is some(sample) and is_settled(sample, batch.attempts) }
+    every slot in made {
+      slot is :filled(sample) and is_settled(sample, batch.attempts)
+    }
   }
 
   proof keeps_points_apart(batch.points, made)
-  made.filter_map(sample => sample)
+  made.filter_map(slot => slot.sample())
 }
 
-// Has a sample for each point, or none if the sweep was stopped before its turn.
-fn Sweep.run_points(self, points: [Point], attempts: Attempts) -> List<Sample?> {
+// Reuses the earlier answer at each point that has one, and leaves the other points waiting.
+fn Sweep.fill_from_earlier(self, points: [Point]) -> List<Slot> {
+  claim simulator.launch never called
   claim if succeeds { are_slots_of(result, points) }
+  claim if succeeds { Journal.note_reuse never failed }
+  claim if succeeds { Journal.note_reuse.calls.size == runs_in_slots(result) }
   claim if succeeds {
-    simulator.launch.calls.size + Journal.note_reuse.calls.size
-      == runs_in_slots(result)
-      <= points.size * attempts
-  }
-
-  claim if succeeds {
-    Sweep.run_once never failed and Journal.note_reuse never failed
-  }
-
-  claim if succeeds and is_stopped never returned true {
-    every slot in result { slot is some(sample) and is_settled(sample, attempts) }
+    runs_in_slots(result) + waiting_points(result).size <= points.size
   }
 
   claim if succeeds {
     every slot in result {
-      if slot is some(sample) { Sweep.run_point(attempts: attempts) returned sample }
+      match slot {
+        :waiting(point) => @reusable_at(point) is none
+        :skipped(_) => is_stopped returned true
+        :filled(sample) =>
+          Sweep.reuse_answer returned sample and runs_of(sample) == 1 and has_answer(sample)
+      }
     }
   }
 
   claim if succeeds {
-    every Sweep.run_point(_, point, _) returned sample {
-      result.has(sample) and sample.point == point
+    every Sweep.reuse_answer(_, point, _) returned sample {
+      result.has(:filled(sample)) and sample.point == point
+    }
+  }
+
+  tasks.map(points, max_tasks: @jobs, point => {
+    // A task that fails cancels the others, so only the journal may make it fail.
+    claim if fails { Journal.note_reuse failed }
+
+    judged = @reusable_at(point) else return Slot.waiting(point)
+    if is_stopped() { return :skipped(point) }
+    :filled(@reuse_answer(point, judged))
+  })
+}
+
+fn Sweep.reusable_at(self, point: Point) -> read Judged? {
+  (try @earlier).reusable_at(@study.place_at(point))
+}
+
+// An earlier answer takes the place of the first attempt, and is on the record like one.
+fn Sweep.reuse_answer(self, point: Point, judged: Judged) -> Sample {
+  proved require @reusable_at(point) == judged
+  claim if succeeds {
+    result == Sample { point, retries: 0, outcome: judged.outcome() }
+  }
+
+  claim if succeeds {
+    Journal.note_reuse.calls.size == 1 and Journal.note_reuse returned _
+  }
+
+  claim before Journal.note_reuse(_, answer) {
+    answer == judged.answer.value and answer.place == @study.place_at(point)
+  }
+
+  @journal.note_reuse(judged.answer.value)
+  Sample { point, outcome: judged.outcome() }
+}
+
+// Runs the simulator at each point, with up to `jobs` of them at once.
+fn Sweep.run_side_by_side(self, points: [Point], attempts: Attempts) -> List<Slot> {
+  claim before Sweep.run_with_retries(_, point, _) { points.has(point) }
+  claim Journal.note_reuse never called
+  claim if succeeds { are_slots_of(result, points) }
+  claim if succeeds { Sweep.run_once never failed }
+  claim if succeeds { simulator.launch.calls.size == runs_in_slots(result) }
+  claim if succeeds { runs_in_slots(result) <= points.size * attempts }
+
+  claim if succeeds and is_stopped never returned true {
+    every slot in result { slot is :filled(sample) and is_settled(sample, attempts) }
+  }
+
+  claim if succeeds {
+    every slot in result {
+      if slot is :filled(sample) { Sweep.run_with_retries(attempts: attempts) returned sample }
+    }
+  }
+
+  claim if succeeds {
+    every Sweep.run_with_retries(_, point, _) returned sample {
+      result.has(:filled(sample)) and sample.point == point
     }
   }
 
   // The other runs are stopped only for a simulator that couldn't start.
   claim before stop_other_runs() {
-    any Sweep.run_point(_, _, _) returned sample { sample.outcome is :not_started(_) }
+    any Sweep.run_with_retries(_, _, _) returned sample { sample.outcome is :not_started(_) }
   }
 
   tasks.map(points, max_tasks: @jobs, point => {
     // A task that fails cancels the others too, so only the journal may make it fail.
-    claim if fails {
-      Journal.note_start failed or Journal.note_end failed or Journal.note_reuse failed
-    }
+    claim if fails { Journal.note_start failed or Journal.note_end failed }
 
-    if is_stopped() { return none }
-    sample = @run_point(point, attempts)
+    if is_stopped() { return Slot.skipped(point) }
+    sample = @run_with_retries(point, attempts)
 
     // A machine that's short of processes would otherwise make the results depend on --jobs.
     if sample.outcome is :not_started(_) { stop_other_runs() }
-    some(sample)
+    :filled(sample)
   })
 }
 
-spec fn are_slots_of(made: [Sample?], points: [Point]) -> Bool {
-  made.size == points.size and every at, slot in made {
-    if slot is some(sample) { sample.point == points[at] }
-  }
-}
-
-spec fn runs_in_slots(made: [Sample?]) -> Int {
-  made.sum(slot => if slot is some(sample) { runs_of(sample) } else { 0 })
-}
-
-// Puts the two kinds of sample back in the order of the points.
-fn Sweep.in_order(self, points: [Point], reused: [Sample?], launched: [Sample?]) -> List<Sample?> {
-  proved require are_slots_of(reused, points.filter(point => @can_reuse(point)))
-  proved require are_slots_of(launched, points.filter(point => not @can_reuse(point)))
-  claim are_slots_of(result, points)
-  claim runs_in_slots(result) == runs_in_slots(reused) + runs_in_slots(launched)
-  claim every slot: Sample? { result.has(slot) == (reused.has(slot) or launched.has(slot)) }
-
-  var made = List<Sample?>(), reuses = 0
-  for at, point in points {
-    invariant reuses == points[..at].filter(each => @can_reuse(each)).size
-    invariant at - reuses == points[..at].filter(each => not @can_reuse(each)).size
-    invariant reuses <= reused.size and at - reuses <= launched.size
-    invariant are_slots_of(made, points[..at])
-    invariant runs_in_slots(made)
-      == runs_in_slots(reused[..reuses]) + runs_in_slots(launched[..at - reuses])
-    invariant every slot: Sample? {
-      made.has(slot) == (reused[..reuses].has(slot) or launched[..at - reuses].has(slot))
-    }
-
-    prove points == points[..at] + [point] + points[at + 1..]
-    if @can_reuse(point) {
-      prove points.filter(each => @can_reuse(each))[reuses] == point
-      made.push(reused[reuses])
-      reuses += 1
-    } else {
-      prove points.filter(each => not @can_reuse(each))[at - reuses] == point
-      made.push(launched[at - reuses])
-    }
-  }
-
-  made
-}
-
-// Leaving out the points that were skipped adds no point, and repeats none.
-proof fn keeps_points_apart(points: [Point], made: [Sample?]) {
-  require are_slots_of(made, points)
-  claim total_runs(made.filter_map(slot => slot)) == runs_in_slots(made)
-  claim every sample in made.filter_map(slot => slot) { points.has(sample.point) }
-  claim if has_no_repeats(points) {
-    has_no_repeats(made.filter_map(slot => slot).map(sample => sample.point))
-  }
-
-  claim if every slot in made { slot is not none } {
-    made.filter_map(slot => slot).map(sample => sample.point) == points
-  }
-
-  if made.size > 0 {
-    keeps_points_apart(points[..made.size - 1], made[..made.size - 1])
-  }
-}
-
 // Only a hang is retried. A simulator that reports a failure would report it again.
-fn Sweep.run_point(self, point: Point, attempts: Attempts) -> Sample {
+fn Sweep.run_with_retries(self, point: Point, attempts: Attempts) -> Sample {
   claim before Sweep.run_once(_, _, _) {
     Sweep.run_once never called or last Sweep.run_once returned :hung
   }
@@ -276,40 +289,17 @@ fn Sweep.run_point(self, point: Point, attempts: Attempts) -> Sample {
     scenario == @study.scenario_at(point) and attempt == Sweep.run_once.calls.size + 1
   }
 
-  claim if succeeds and @reusable_at(point) is none {
-    Journal.note_reuse never called
-      and last Sweep.run_once returned outcome
-      and result.outcome == outcome
-  }
-
-  // An earlier answer takes the place of the first attempt, and is on the record like one.
-  claim if @reusable_at(point) is not none { simulator.launch never called }
-  claim if succeeds and @reusable_at(point) is some(judged) {
-    result == Sample { point, retries: 0, outcome: judged.outcome() }
-      and Journal.note_reuse returned _
-  }
-
-  claim before Journal.note_reuse(_, answer) {
-    answer.place == @study.place_at(point) and @reusable_at(point)?.answer.value == answer
-  }
-
   claim if succeeds {
-    Sweep.run_once never failed and Journal.note_reuse never failed
+    last Sweep.run_once returned outcome and result.outcome == outcome
   }
 
+  claim if succeeds { Sweep.run_once never failed }
   claim if succeeds and is_stopped never returned true { is_settled(result, attempts) }
   claim simulator.launch.calls.size <= attempts
   claim if succeeds { result.point == point and runs_of(result) <= attempts }
-  claim if succeeds {
-    simulator.launch.calls.size + Journal.note_reuse.calls.size == runs_of(result)
-  }
+  claim if succeeds { simulator.launch.calls.size == runs_of(result) }
 
   scenario = @study.scenario_at(point)
-  if @reusable_at(point) is some(judged) {
-    @journal.note_reuse(judged.answer.value)
-    return Sample { point, outcome: judged.outcome() }
-  }
-
   var attempt = 1
   loop {
     invariant 1 <= attempt <= attempts
@@ -323,12 +313,6 @@ fn Sweep.run_point(self, point: Point, attempts: Attempts) -> Sample {
 
     attempt += 1
   }
-}
-
-fn Sweep.can_reuse(self, point: Point) -> Bool { @reusable_at(point) is not none }
-
-fn Sweep.reusable_at(self, point: Point) -> read Judged? {
-  (try @earlier).reusable_at(@study.place_at(point))
 }
 
 fn Sweep.run_once(self, scenario: Scenario, attempt: Int) -> Outcome {
