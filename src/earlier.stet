@@ -16,7 +16,7 @@ data Known { first: Judged, is_disputed: Bool }
 
 pub type Earlier {
   // Today's name for the simulator.
-  pub readonly program: Text,
+  program: Text,
   known: Map<Place, Known> = Map(),
   // The answers that fit today's evidence, even if they're disputed. One run may be in many
   // folders.
@@ -93,6 +93,21 @@ pub fn Earlier.reusable_at(self, place: Place) -> read Judged? {
 
   known = try @known.get(place)
   if known.is_disputed { none } else { known.first }
+}
+
+// What a sweep made of the earlier answers. Its `kept` lines and its summary both come from this.
+pub data Reuse {
+  reused_count: Size,
+  renamed_count: Size,  // These reused answers came from a simulator with another name.
+  fits_ruled_out: List<Frozen<Answer>>,
+}
+
+pub fn Earlier.sum_up(self, study: Study, reused: [Frozen<Answer>], regions: [Region]) -> Reuse {
+  Reuse {
+    reused_count: reused.size,
+    renamed_count: reused.count(answer => answer.program != @program),
+    fits_ruled_out: @fits_ruled_out(study, regions),
+  }
 }
 
 // Returns each earlier answer that fits, in a ruled-out region or on its border. None of those was

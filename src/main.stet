@@ -8,12 +8,11 @@ import tasks
 import ./earlier { Earlier }
 import ./fingerprint { Fingerprint }
 import ./journal { Journal }
-import ./plan { Plan }
 import ./reuse
 import ./simulator
 import ./study { Study }
-import ./summary
-import ./sweep { Ending, Sweep }
+import ./summary { Findings }
+import ./sweep { Sweep, Swept }
 import ./tables
 
 // No simulator is started in any other way, so none escapes the journal or the budget.
@@ -33,7 +32,7 @@ claim never uses journal.Journal.write_synced except [
 ]
 
 claim never uses journal.Journal.note_reuse except [sweep.Sweep.run]
-claim never uses journal.Journal.note_kept except [save_reports]
+claim never uses journal.Journal.note_kept except [sweep_and_report]
 
 // Once a sweep has begun, it writes only through what it opened then. By the time it ends, the name
 // of its folder may belong to another sweep. Only the simulator's file is read again by its name.
@@ -50,13 +49,14 @@ claim never uses files except [
 claim before sweep.Sweep.run(_) { io.Folder.save_new(_, "simulator.json") returned _ }
 
 // Reports are only saved for a sweep that returned, which it doesn't if it lost a journal line.
-claim before save_reports(_, _, _, _, _) { sweep.Sweep.run returned _ }
+claim before save_reports(_, _, _) { sweep.Sweep.run returned _ }
 
 // However the sweep ended, its reports are told of a check of the simulator that was made after it.
 claim before fingerprint.Fingerprint.has_changed(_, _) { sweep.Sweep.run returned _ }
 
-claim before save_reports(_, _, _, _, has_changed) {
-  last fingerprint.Fingerprint.has_changed returned found and found == has_changed
+claim before save_reports(_, _, findings) {
+  last fingerprint.Fingerprint.has_changed returned found
+    and found == findings.has_simulator_changed
 }
 
 // Finds the speeds, grips and reaction times at which a simulated crash fits the evidence.
@@ -129,45 +129,50 @@ fn read_earlier(options: Options, given: Study, today: Fingerprint) -> Earlier? 
   found
 }
 
-// Returns the summary. That's saved last, so a folder that has one has all the other reports.
-fn save_reports(
-  out: io.Folder,
-  work: Sweep,
-  progress: Plan,
-  ending: Ending,
-  has_simulator_changed: Bool,
-) -> Text {
-  // No report is saved until the journal has what a later sweep needs to repeat the warning.
-  claim before io.Folder.save(_) {
+fn sweep_and_report(work: Sweep, at_start: Fingerprint, out: io.Folder) -> u8 {
+  // No report is saved until the journal has what a later sweep needs to repeat the warning, and
+  // the summary warns of those same answers.
+  claim before save_reports(_, _, findings) {
     if work.earlier is some(found) {
-      Journal.note_kept(answers: found.fits_ruled_out(work.study, progress.regions())) returned _
+      findings.reuse is some(summed)
+        and summed.fits_ruled_out == found.fits_ruled_out(work.study, findings.regions)
+        and Journal.note_kept(answers: summed.fits_ruled_out) returned _
     }
   }
 
-  given = work.study
-  samples = progress.samples()
-  regions = progress.regions()
-  if work.earlier is some(found) { work.journal.note_kept(found.fits_ruled_out(given, regions)) }
-  resolved = regions.filter(region => region.verdict.is_resolved)
-  unresolved = regions.filter(region => not region.verdict.is_resolved)
-  out.save("runs.csv", tables.runs(given, samples))
-  out.save("matches.csv", tables.matches(given, samples))
-  out.save("resolved.csv", tables.regions(given, resolved))
-  out.save("unresolved.csv", tables.regions(given, unresolved))
-  text = summary.describe(given, ending, samples, regions, has_simulator_changed, work.earlier)
-  out.save("summary.txt", text)
-  text
-}
+  claim never uses io.Folder.save except [save_reports]
 
-fn sweep_and_report(work: Sweep, at_start: Fingerprint, out: io.Folder) -> u8 {
-  (progress, ending) = work.run()
+  swept = work.run()
 
   // A signal cancels this task, and the runs that were made by then still have to be reported.
   tasks.uncanceled(forever, () => {
-    has_changed = at_start.has_changed(work.program)
-    io.write_stdout(save_reports(out, work, progress, ending, has_changed))
-    if ending is :finished and not has_changed { 0 } else { 1 }
+    findings = findings_of(work, swept, at_start.has_changed(work.program))
+    if findings.reuse is some(summed) { work.journal.note_kept(summed.fits_ruled_out) }
+    io.write_stdout(save_reports(out, work.study, findings))
+    if findings.ending is :finished and not findings.has_simulator_changed { 0 } else { 1 }
   })
+}
+
+fn findings_of(work: Sweep, swept: Swept, has_simulator_changed: Bool) -> Findings {
+  claim result.regions == swept.plan.regions()
+
+  regions = swept.plan.regions()
+  summed = work.earlier.map(found => found.sum_up(work.study, swept.reused, regions))
+  samples = swept.plan.samples()
+  Findings { ending: swept.ending, samples, regions, reuse: summed, has_simulator_changed }
+}
+
+// Returns the summary. That's saved last, so a folder that has one has all the other reports.
+fn save_reports(out: io.Folder, given: Study, findings: Findings) -> Text {
+  resolved = findings.regions.filter(region => region.verdict.is_resolved)
+  unresolved = findings.regions.filter(region => not region.verdict.is_resolved)
+  out.save("runs.csv", tables.runs(given, findings.samples))
+  out.save("matches.csv", tables.matches(given, findings.samples))
+  out.save("resolved.csv", tables.regions(given, resolved))
+  out.save("unresolved.csv", tables.regions(given, unresolved))
+  text = summary.describe(given, findings)
+  out.save("summary.txt", text)
+  text
 }
 
 fn report_error(exit_code: u8, message: Str) -> u8 {

@@ -5,14 +5,18 @@ part of sweep
 type Slot =
   | waiting(Point)  // It has no answer to reuse, and hasn't been run yet.
   | skipped(Point)  // The sweep was stopped before its turn.
-  | filled(Sample)
+  | filled(Sample, reused: Frozen<Answer>?)
 
 fn Slot.waiting_point(self) -> Point? {
   if self is :waiting(point) { point } else { none }
 }
 
 fn Slot.sample(self) -> Sample? {
-  if self is :filled(sample) { sample } else { none }
+  if self is :filled(sample, _) { sample } else { none }
+}
+
+fn Slot.reused_answer(self) -> Frozen<Answer>? {
+  if self is :filled(_, reused) { reused } else { none }
 }
 
 fn waiting_points(slots: [Slot]) -> List<Point> { slots.filter_map(slot => slot.waiting_point()) }
@@ -54,7 +58,7 @@ fn fill_in(slots: [Slot], launched: [Slot]) -> List<Slot> {
 spec fn point_of(slot: Slot) -> Point {
   match slot {
     :waiting(point) | :skipped(point) => point
-    :filled(sample) => sample.point
+    :filled(sample, _) => sample.point
   }
 }
 
@@ -63,7 +67,7 @@ spec fn are_slots_of(slots: [Slot], points: [Point]) -> Bool {
 }
 
 spec fn runs_in_slots(slots: [Slot]) -> Int {
-  slots.sum(slot => if slot is :filled(sample) { runs_of(sample) } else { 0 })
+  slots.sum(slot => if slot is :filled(sample, _) { runs_of(sample) } else { 0 })
 }
 
 // Leaving out the slots that have no sample adds no point, and repeats none.
@@ -75,7 +79,7 @@ proof fn keeps_points_apart(points: [Point], slots: [Slot]) {
   claim total_runs(samples) == runs_in_slots(slots)
   claim every sample in samples { points.has(sample.point) }
   claim if has_no_repeats(points) { has_no_repeats(samples.map(sample => sample.point)) }
-  claim if every slot in slots { slot is :filled(_) } {
+  claim if every slot in slots { slot is :filled(_, _) } {
     samples.map(sample => sample.point) == points
   }
 

@@ -1,6 +1,6 @@
 // A few lines that tell a reader how far the sweep got, and what it found.
 import ./bounds { Bounds }
-import ./earlier { Earlier }
+import ./earlier { Reuse }
 import ./evidence { Amount }
 import ./grid { Point, Span }
 import ./plan { match_count }
@@ -12,14 +12,17 @@ import ./sweep { Ending }
 // A later sweep looks for these words, and won't reuse a folder that has them.
 pub const simulator_warning = "Warning: the simulator's file changed during the sweep."
 
-pub fn describe(
-  study: Study,
+// All that the reports say of a sweep.
+pub data Findings {
   ending: Ending,
-  samples: [Sample],
-  regions: [Region],
-  has_simulator_changed: Bool = false,
-  earlier: Earlier? = none,
-) -> Text {
+  samples: List<Sample>,
+  regions: List<Region>,
+  reuse: Reuse?,  // This is none without --reuse.
+  has_simulator_changed: Bool,
+}
+
+pub fn describe(study: Study, findings: Findings) -> Text {
+  Findings { ending, samples, regions, .. } = findings
   runs = samples.sum(sample => sample.run_count())
   matching = samples.filter(sample => sample.matches()).map(sample => sample.point)
   contradicting = samples.count(sample => sample.contradicts())
@@ -36,23 +39,22 @@ pub fn describe(
 
     """
   if caution(study, regions) is some(line) { text.add("{line}\n") }
-  if earlier is some(found) {
-    // A point is run only if it has no answer to reuse, as Sweep.run_batch claims.
-    reused = samples.filter_map(sample => found.reusable_at(study.place_at(sample.point)))
-    text.add("Reused from earlier sweeps: {reused.size} of {runs} runs\n")
-    renamed = reused.count(judged => judged.answer.program != found.program)
-    if renamed > 0 {
-      text.add("Warning: {renamed} of the reused runs came from a simulator with another name,")
-      text.add(" given in the journal.\n")
-    }
+  if findings.reuse is some(reuse) { text.add(describe_reuse(reuse, runs)) }
+  if findings.has_simulator_changed { text.add("{simulator_warning}\n") }
 
-    fits = found.fits_ruled_out(study, regions)
-    if Bounds.around(fits.map(answer => answer.place)) is some(box) {
-      text.add("Warning: earlier answers fit in ruled-out regions, {describe_box(box)}.\n")
-    }
+  text
+}
+
+fn describe_reuse(reuse: Reuse, runs: Int) -> Text {
+  var text = "Reused from earlier sweeps: {reuse.reused_count} of {runs} runs\n"
+  if reuse.renamed_count > 0 {
+    text.add("Warning: {reuse.renamed_count} of the reused runs came from a simulator")
+    text.add(" with another name, given in the journal.\n")
   }
 
-  if has_simulator_changed { text.add("{simulator_warning}\n") }
+  if Bounds.around(reuse.fits_ruled_out.map(answer => answer.place)) is some(box) {
+    text.add("Warning: earlier answers fit in ruled-out regions, {describe_box(box)}.\n")
+  }
 
   text
 }

@@ -9,6 +9,17 @@ import ./plan { Plan }
 import ./samples { Outcome }
 import ./study { Place }
 
+// A sweep that finished, with no --reuse and no change to its simulator.
+fn findings_with(made: [Sample], listed: [Region]) -> Findings {
+  Findings {
+    ending: :finished,
+    samples: made,
+    regions: listed,
+    reuse: none,
+    has_simulator_changed: false,
+  }
+}
+
 // Describes a sweep that has these outcomes at the speeds 40, 60 and 80.
 fn after(outcomes: [Outcome], ending: Ending = :finished) -> Text {
   given = study.read(line_study)
@@ -17,7 +28,7 @@ fn after(outcomes: [Outcome], ending: Ending = :finished) -> Text {
     Sample { point: point(4 * at), retries, outcome: outcomes[at] }
   })
 
-  describe(given, ending, made, regions.survey(given.grid(), made))
+  describe(given, Findings { ..findings_with(made, regions.survey(given.grid(), made)), ending })
 }
 
 const fits = answer([:within])
@@ -75,7 +86,7 @@ test "the budget is said to have run out just when a larger one would make more 
   for budget in 3..=needed + 1 {
     given = Study { ..ample, budget }
     progress = sweep_of(given, behaviors)
-    text = describe(given, :finished, progress.samples(), progress.regions())
+    text = describe(given, findings_with(progress.samples(), progress.regions()))
     expect text.starts_with(if budget < needed { "The budget ran out" } else { "Nothing is left" })
   }
 }
@@ -106,7 +117,7 @@ test "retries count as runs, and each axis has its own bounds" {
     region_at(point(1, 1, 0), :failed_run),
     region_at(point(2, 2, 0), :boundary),
   ]
-  expect describe(study.read(box_study), :finished, made, listed) == """
+  expect describe(study.read(box_study), findings_with(made, listed)) == """
     Nothing is left to refine, but some simulations failed.
     Runs: 9 of a budget of 99
     Samples: 3 matching, 2 contradicting, 1 with no answer
@@ -121,7 +132,7 @@ test "retries count as runs, and each axis has its own bounds" {
 
 test "only a region that's ruled out is left out of what isn't" {
   verdict = each(Verdict.all)
-  text = describe(study.read(box_study), :finished, [], [region_at(point(0, 2, 1), verdict)])
+  text = describe(study.read(box_study), findings_with([], [region_at(point(0, 2, 1), verdict)]))
   bounds = "within speed 40 to 50, grip 0.7 to 0.8, reaction 1.5 to 2"
   expect text.lines()[6] == "Not ruled out: {if verdict is :ruled_out { "none" } else { bounds }}"
   expect text.lines().size == if verdict is :ruled_out { 8 } else { 7 }
@@ -157,7 +168,9 @@ fn fit_at(speed: Amount, grip: Amount, reaction: Amount) -> Answer {
 fn warnings(answers: [Answer], verdict: Verdict = :ruled_out, has_changed: Bool = false) -> Text {
   given = study.read(box_study)
   listed = [region_at(point(1, 2, 0), verdict)]
-  text = describe(given, :finished, [], listed, has_changed, earlier_with(given, answers))
+  reuse = earlier_with(given, answers).sum_up(given, [], listed)
+  findings = Findings { ..findings_with([], listed), reuse, has_simulator_changed: has_changed }
+  text = describe(given, findings)
   text.cut_text("Reused from earlier sweeps: 0 of 0 runs\n").1 else panic("there's no count")
 }
 

@@ -7,7 +7,7 @@ import system
 import tasks
 import ./earlier { Earlier, Judged }
 import ./grid { Point, has_no_repeats }
-import ./journal { Journal }
+import ./journal { Answer, Journal }
 import ./plan { Attempts, Batch, Plan, Terms, is_settled, is_whole_sweep, match_count }
 import ./samples { Outcome, Sample, has_answer, runs_of, total_runs }
 import ./simulator
@@ -23,12 +23,19 @@ pub data Sweep {
 
 pub type Ending = finished | interrupted | cannot_start(why: Text)
 
+// `plan` has every sample, and `reused` has the earlier answers that some of them came from.
+pub data Swept { plan: Plan, ending: Ending, reused: List<Frozen<Answer>> }
+
 // Runs until the plan has nothing more to ask, or the task is canceled. Either way, the plan that's
 // returned has every run that was made. It fails only if the journal can't be written.
-pub fn Sweep.run(self) -> (Plan, Ending) {
+pub fn Sweep.run(self) -> Swept {
   claim if succeeds {
-    simulator.launch.calls.size + Journal.note_reuse.calls.size == result.0.spent <= @study.budget
+    simulator.launch.calls.size + Journal.note_reuse.calls.size
+      == result.plan.spent
+      <= @study.budget
   }
+
+  claim if succeeds { result.reused.size == Journal.note_reuse.calls.size }
 
   // A sweep that lost a line of its journal doesn't go on to its reports.
   claim if succeeds {
@@ -37,10 +44,10 @@ pub fn Sweep.run(self) -> (Plan, Ending) {
 
   // The plan has just the samples that the runs and the reused answers gave.
   claim if succeeds {
-    every _, sample in result.0.sampled { was_given(sample) }
+    every _, sample in result.plan.sampled { was_given(sample) }
   }
 
-  claim if succeeds { has_all_given(result.0.sampled) }
+  claim if succeeds { has_all_given(result.plan.sampled) }
 
   // Whatever `jobs` is, and however the runs overlap, the samples are those of one run at a time.
   spec terms = Terms {
@@ -50,19 +57,19 @@ pub fn Sweep.run(self) -> (Plan, Ending) {
     enough_matches: @study.enough_matches,
   }
 
-  claim if succeeds and result.1 is :finished and is_stopped never returned true {
-    is_whole_sweep(terms, result.0.sampled.values())
+  claim if succeeds and result.ending is :finished and is_stopped never returned true {
+    is_whole_sweep(terms, result.plan.sampled.values())
   }
 
   // That leaves out a sweep that's stopped, so it mustn't stop without cause.
-  claim if succeeds and result.1 is :interrupted { is_stopped returned true }
-  claim if succeeds and result.1 is :cannot_start(why) {
-    any _, sample in result.0.sampled { sample.outcome == :not_started(why) }
+  claim if succeeds and result.ending is :interrupted { is_stopped returned true }
+  claim if succeeds and result.ending is :cannot_start(why) {
+    any _, sample in result.plan.sampled { sample.outcome == :not_started(why) }
   }
 
   // However it ends, it never has more matches than were asked for.
   claim if succeeds and @study.enough_matches is some(enough) {
-    match_count(result.0.sampled.values()) <= enough
+    match_count(result.plan.sampled.values()) <= enough
   }
 
   // One point's hang or crash never stops another's run. Nothing here races a task or gives it a
@@ -78,22 +85,27 @@ pub fn Sweep.run(self) -> (Plan, Ending) {
   ]
 
   var progress = Plan.new(@study.grid(), @study.budget, @study.attempts, @study.enough_matches)
+  var reused = List<Frozen<Answer>>()
   while progress.next_batch() is some(batch) {
     invariant if is_stopped never returned true { progress.is_on_course() }
 
     invariant every _, sample in progress.sampled { was_given(sample) }
     invariant has_all_given(progress.sampled)
 
-    made = @run_batch(batch)
+    made = @run_batch(batch, edit reused)
     progress.record(batch, made)
     for sample in made {
-      if sample.outcome is :not_started(why) { return (progress, :cannot_start(why)) }
+      if sample.outcome is :not_started(why) {
+        return Swept { plan: progress, ending: :cannot_start(why), reused }
+      }
     }
 
-    if is_stopped() { return (progress, :interrupted) }
+    if is_stopped() {
+      return Swept { plan: progress, ending: :interrupted, reused }
+    }
   }
 
-  (progress, :finished)
+  Swept { plan: progress, ending: :finished, reused }
 }
 
 spec fn was_given(sample: Sample) -> Bool {
@@ -106,8 +118,13 @@ spec fn has_all_given(sampled: Map<Point, Sample>) -> Bool {
     and every Sweep.run_with_retries(_, point, _) returned sample { sampled.get(point) == sample }
 }
 
-// The samples are in the batch's order, whatever order they finish in.
-fn Sweep.run_batch(self, batch: Batch) -> List<Sample> {
+// The samples are in the batch's order, whatever order they finish in. The answers that were reused
+// are added to `reused`.
+fn Sweep.run_batch(self, batch: Batch, edit reused: List<Frozen<Answer>>) -> List<Sample> {
+  claim if succeeds {
+    reused.size == old reused.size + Journal.note_reuse.calls.size
+  }
+
   claim if succeeds {
     simulator.launch.calls.size + Journal.note_reuse.calls.size == total_runs(result)
   }
@@ -161,13 +178,14 @@ fn Sweep.run_batch(self, batch: Batch) -> List<Sample> {
   // would wait that long for its output to be read, while its timeout ran. So those answers go
   // first.
   slots = @fill_from_earlier(batch.points)
+  reused.append(slots.filter_map(slot => slot.reused_answer()))
   launched = @run_side_by_side(waiting_points(slots), batch.attempts)
   made = fill_in(slots, launched)
 
   // This keeps the proof that no point is skipped from needing a long search.
   prove if is_stopped never returned true {
     every slot in made {
-      slot is :filled(sample) and is_settled(sample, batch.attempts)
+      slot is :filled(sample, _) and is_settled(sample, batch.attempts)
     }
   }
 
@@ -182,6 +200,10 @@ fn Sweep.fill_from_earlier(self, points: [Point]) -> List<Slot> {
   claim if succeeds { Journal.note_reuse never failed }
   claim if succeeds { Journal.note_reuse.calls.size == runs_in_slots(result) }
   claim if succeeds {
+    result.filter_map(slot => slot.reused_answer()).size == runs_in_slots(result)
+  }
+
+  claim if succeeds {
     runs_in_slots(result) + waiting_points(result).size <= points.size
   }
 
@@ -190,15 +212,15 @@ fn Sweep.fill_from_earlier(self, points: [Point]) -> List<Slot> {
       match slot {
         :waiting(point) => @reusable_at(point) is none
         :skipped(_) => is_stopped returned true
-        :filled(sample) =>
+        :filled(sample, _) =>
           Sweep.reuse_answer returned sample and runs_of(sample) == 1 and has_answer(sample)
       }
     }
   }
 
   claim if succeeds {
-    every Sweep.reuse_answer(_, point, _) returned sample {
-      result.has(:filled(sample)) and sample.point == point
+    every Sweep.reuse_answer(_, point, judged) returned sample {
+      result.has(:filled(sample, judged.answer)) and sample.point == point
     }
   }
 
@@ -208,7 +230,7 @@ fn Sweep.fill_from_earlier(self, points: [Point]) -> List<Slot> {
 
     judged = @reusable_at(point) else return Slot.waiting(point)
     if is_stopped() { return :skipped(point) }
-    :filled(@reuse_answer(point, judged))
+    :filled(@reuse_answer(point, judged), judged.answer)
   })
 }
 
@@ -245,18 +267,18 @@ fn Sweep.run_side_by_side(self, points: [Point], attempts: Attempts) -> List<Slo
   claim if succeeds { runs_in_slots(result) <= points.size * attempts }
 
   claim if succeeds and is_stopped never returned true {
-    every slot in result { slot is :filled(sample) and is_settled(sample, attempts) }
+    every slot in result { slot is :filled(sample, _) and is_settled(sample, attempts) }
   }
 
   claim if succeeds {
     every slot in result {
-      if slot is :filled(sample) { Sweep.run_with_retries(attempts: attempts) returned sample }
+      if slot is :filled(sample, _) { Sweep.run_with_retries(attempts: attempts) returned sample }
     }
   }
 
   claim if succeeds {
     every Sweep.run_with_retries(_, point, _) returned sample {
-      result.has(:filled(sample)) and sample.point == point
+      result.has(:filled(sample, none)) and sample.point == point
     }
   }
 
@@ -274,7 +296,7 @@ fn Sweep.run_side_by_side(self, points: [Point], attempts: Attempts) -> List<Slo
 
     // A machine that's short of processes would otherwise make the results depend on --jobs.
     if sample.outcome is :not_started(_) { stop_other_runs() }
-    :filled(sample)
+    :filled(sample, none)
   })
 }
 

@@ -23,13 +23,15 @@ fn sweep_line(jobs: Int, budget: Size = 20) -> (Plan, Ending) {
 }
 
 fn sweep_study(given: Study, jobs: Int, take earlier: Earlier? = none) -> (Plan, Ending) {
-  Sweep {
+  swept = Sweep {
     study: given,
     program: "sim",
     journal: Journal.new(io.open_to_write("journal")),
     jobs,
     earlier,
   }.run()
+
+  (swept.plan, swept.ending)
 }
 
 // Lists each sample's speed and result, with a + for each retry.
