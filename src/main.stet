@@ -116,17 +116,7 @@ fn read_earlier(options: Options, given: Study, today: Fingerprint) -> Earlier? 
   }
 
   if options.reuse.is_empty() { return none }
-  found = reuse.read(options.reuse, given, today) catch e { fail Refused { why: e.why } }
-
-  // Results below an earlier folder would change it. The folder itself is refused as not empty.
-  out = options.out.path()
-  for folder in options.reuse {
-    if io.is_within(out, folder.path()) and not io.is_within(folder.path(), out) {
-      fail Refused { why: "can't reuse {folder.text()}: {options.out.text()} is inside it" }
-    }
-  }
-
-  found
+  reuse.read(options.reuse, options.out, given, today)
 }
 
 fn sweep_and_report(work: Sweep, at_start: Fingerprint, out: io.Folder) -> u8 {
@@ -184,6 +174,7 @@ fn main() -> u8 {
   (work, at_start, out) = prepare(options) catch e {
     return match e {
       Refused(refused) => report_error(2, refused.why)
+      reuse.Unusable(unusable) => report_error(2, unusable.why)
       io.Error(error) => report_error(2, "{error}")
     }
   }

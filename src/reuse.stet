@@ -1,4 +1,5 @@
-// Reads the folders that --reuse names, and refuses any that may be of another simulator.
+// Reads the folders that --reuse names, and refuses any that may be of another simulator, or that
+// the new results would change.
 import cli
 import io
 import json
@@ -10,7 +11,7 @@ import ./summary { simulator_warning }
 
 pub data Unusable { why: Text }
 
-pub fn read(folders: [cli.File], study: Study, today: Fingerprint) -> Earlier {
+pub fn read(folders: [cli.File], out: cli.File, study: Study, today: Fingerprint) -> Earlier {
   claim never uses files except [files.read]
   claim if succeeds {
     add_folder.calls.size == folders.size and add_folder never failed
@@ -24,11 +25,23 @@ pub fn read(folders: [cli.File], study: Study, today: Fingerprint) -> Earlier {
         io.Error(error) => "{error}"
       }
 
-      fail Unusable { why: "can't reuse {folder.text()}: {why}" }
+      fail refusal(folder, why)
+    }
+  }
+
+  // Results below an earlier folder would change it. The folder itself is refused later, since
+  // --out has to be empty.
+  for folder in folders {
+    if io.is_within(out.path(), folder.path()) and not io.is_within(folder.path(), out.path()) {
+      fail refusal(folder, "{out.text()} is inside it")
     }
   }
 
   found
+}
+
+fn refusal(folder: cli.File, why: Str) -> Unusable {
+  Unusable { why: "can't reuse {folder.text()}: {why}" }
 }
 
 fn add_folder(edit found: Earlier, path: Path, study: Study, today: Fingerprint) {
