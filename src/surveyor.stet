@@ -16,9 +16,16 @@ pub type Surveyor {
 // Up to eight regions have a sample on their borders.
 type Shared = Frozen<Sample>
 
+// How soon a region needs runs.
+table Urgency | rank: Int {
+  settled     | 0
+  can_wait    | 1
+  pressing    | 2
+}
+
 // A cell that's been split stays split, so only a leaf has to keep its samples. A branch has the
 // greatest urgency of any region in it.
-type Tree = leaf(Region, List<Shared>) | branch(Cell, urgency: Int, parts: List<Tree>)
+type Tree = leaf(Region, List<Shared>) | branch(Cell, urgency: Urgency, parts: List<Tree>)
 
 pub spec fn Surveyor.samples(self) -> [Sample] { @surveyed + values_of(@fresh) }
 
@@ -45,15 +52,15 @@ pub fn Surveyor.due_regions(edit self) -> List<Region> {
   @fresh.clear()
   proof urgency_is_greatest(@root)
   proof tree_has_the_regions(@root, @grid.whole, @grid.coarse, @surveyed)
-  @root.regions_from(max(@root.urgency(), 1))
+  greatest = @root.urgency()
+  if greatest is :settled { [] } else { @root.regions_from(greatest) }
 }
 
-// This is 0 for a region that needs no run, 1 for one that can wait, and 2 for one that can't.
-fn Region.urgency(self) -> Int {
-  if @verdict is not :unfinished { 0 } else if @can_wait { 1 } else { 2 }
+fn Region.urgency(self) -> Urgency {
+  if @verdict is not :unfinished { :settled } else if @can_wait { :can_wait } else { :pressing }
 }
 
-fn Tree.urgency(self) -> Int {
+fn Tree.urgency(self) -> Urgency {
   match self {
     :leaf(region, _) => region.urgency()
     :branch(_, urgency, _) => urgency
@@ -67,10 +74,10 @@ fn Tree.cell(self) -> Cell {
   }
 }
 
-fn greatest_urgency(parts: [Tree]) -> Int {
+fn greatest_urgency(parts: [Tree]) -> Urgency {
   claim is_greatest_urgency(result, parts)
 
-  parts.map(part => part.urgency()).max() else 0
+  parts.map(part => part.urgency()).max_by(urgency => urgency.rank) else :settled
 }
 
 fn Tree.of(cell: Cell, coarse: Steps, nearby: [Shared]) -> Tree {
@@ -113,12 +120,12 @@ fn Tree.add(edit self, coarse: Steps, nearby: [Shared], earlier: ProofOnly<List<
 }
 
 // Lists the regions that are at least this urgent, without visiting the rest.
-fn Tree.regions_from(self, least: Int) -> List<Region> {
+fn Tree.regions_from(self, least: Urgency) -> List<Region> {
   proved require is_ranked(self)
   claim result == at_least(regions_of(self), least)
 
   proof urgency_is_greatest(self)
-  if @urgency() < least { return [] }
+  if @urgency().rank < least.rank { return [] }
   match self {
     :leaf(region, _) => [region]
     :branch(_, _, parts) => {
@@ -136,8 +143,8 @@ fn Tree.regions_from(self, least: Int) -> List<Region> {
 
 spec fn values_of(samples: [Shared]) -> [Sample] { samples.map(shared => shared.value) }
 
-spec fn at_least(regions: [Region], least: Int) -> [Region] {
-  regions.filter(region => region.urgency() >= least)
+spec fn at_least(regions: [Region], least: Urgency) -> [Region] {
+  regions.filter(region => region.urgency().rank >= least.rank)
 }
 
 spec fn regions_of(tree: Tree) -> [Region] {
@@ -161,9 +168,9 @@ spec fn is_tree_of(tree: Tree, cell: Cell, coarse: Steps, nearby: [Sample]) -> B
   }
 }
 
-spec fn is_greatest_urgency(urgency: Int, parts: [Tree]) -> Bool {
-  every part in parts { part.urgency() <= urgency }
-    and (urgency == 0 or any part in parts { part.urgency() == urgency })
+spec fn is_greatest_urgency(urgency: Urgency, parts: [Tree]) -> Bool {
+  every part in parts { part.urgency().rank <= urgency.rank }
+    and (urgency is :settled or any part in parts { part.urgency() == urgency })
 }
 
 // Every branch has the right urgency.
@@ -175,13 +182,14 @@ spec fn is_ranked(tree: Tree) -> Bool {
 
 proof fn urgency_is_greatest(tree: Tree) {
   require is_ranked(tree)
-  claim every region in regions_of(tree) { region.urgency() <= tree.urgency() }
-  claim tree.urgency() == 0 or any region in regions_of(tree) { region.urgency() == tree.urgency() }
+  claim every region in regions_of(tree) { region.urgency().rank <= tree.urgency().rank }
+  claim tree.urgency() is :settled
+    or any region in regions_of(tree) { region.urgency() == tree.urgency() }
 
   if tree is :branch(_, _, parts) {
     prove every part in parts {
-      every region in regions_of(part) { region.urgency() <= part.urgency() }
-        and (part.urgency() == 0
+      every region in regions_of(part) { region.urgency().rank <= part.urgency().rank }
+        and (part.urgency() is :settled
           or any region in regions_of(part) { region.urgency() == part.urgency() })
     } by {
       urgency_is_greatest(part)
