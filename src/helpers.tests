@@ -4,6 +4,7 @@ import ./evidence { Amount, Reading, Side }
 import ./grid { Cell, Grid, Point, Span, Steps }
 import ./journal { Answer }
 import ./plan { Attempts, Plan }
+import ./regions { Region, Surveyor }
 import ./samples { Outcome, Sample }
 import ./study { Place, Study }
 
@@ -24,6 +25,12 @@ pub fn grid_to(last: Point, step: Size) -> Grid {
 
 pub fn answer(sides: [Side]) -> Outcome {
   :answered(sides.map(side => Reading { written: "0", side }))
+}
+
+pub fn survey(grid: Grid, made: [Sample]) -> List<Region> {
+  var surveyor = Surveyor.new(grid)
+  for sample in made { surveyor.add(sample) }
+  surveyor.regions()
 }
 
 pub const crashed = Outcome.failed("it crashed")

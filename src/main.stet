@@ -8,6 +8,7 @@ import tasks
 import ./earlier { Earlier }
 import ./fingerprint { Fingerprint }
 import ./journal { Journal }
+import ./regions { regions_for }
 import ./reuse
 import ./simulator
 import ./study { Study }
@@ -132,19 +133,20 @@ fn sweep_and_report(work: Sweep, at_start: Fingerprint, out: io.Folder) -> u8 {
 
   claim never uses io.Folder.save except [save_reports]
 
-  swept = work.run()
+  var swept = work.run()
 
   // A signal cancels this task, and the runs that were made by then still have to be reported.
   tasks.uncanceled(forever, () => {
-    findings = findings_of(work, swept, at_start.has_changed(work.program))
+    findings = findings_of(work, edit swept, at_start.has_changed(work.program))
     if findings.reuse is some(summed) { work.journal.note_kept(summed.fits_ruled_out) }
     io.write_stdout(save_reports(out, work.study, findings))
     if findings.ending is :finished and not findings.has_simulator_changed { 0 } else { 1 }
   })
 }
 
-fn findings_of(work: Sweep, swept: Swept, has_simulator_changed: Bool) -> Findings {
-  claim result.regions == swept.plan.regions()
+fn findings_of(work: Sweep, edit swept: Swept, has_simulator_changed: Bool) -> Findings {
+  claim result.samples == (old swept).plan.samples()
+  claim result.regions == regions_for((old swept).plan.grid, result.samples)
 
   regions = swept.plan.regions()
   summed = work.earlier.map(found => found.sum_up(work.study, swept.reused, regions))

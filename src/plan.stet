@@ -7,7 +7,7 @@
 part order
 
 import ./grid { Grid, Point, has_no_repeats }
-import ./regions { Region, Surveyor, due_among, regions_for, survey }
+import ./regions { Region, Surveyor, due_among, regions_for }
 import ./samples { Outcome, Sample, has_full_fit, runs_of, total_runs }
 
 pub type Attempts = Size where it >= 1
@@ -17,7 +17,7 @@ pub type EnoughMatches = Int where it >= 1
 pub data Batch { points: List<Point>, attempts: Attempts }
 
 pub type Plan {
-  grid: Grid,
+  pub readonly grid: Grid,
   pub readonly budget: Size,
   attempts: Attempts,
   enough_matches: EnoughMatches?,
@@ -57,7 +57,11 @@ pub fn Plan.new(
 
 pub fn Plan.samples(self) -> List<Sample> { @sampled.values() }
 
-pub fn Plan.regions(self) -> List<Region> { survey(@grid, @samples()) }
+pub fn Plan.regions(edit self) -> List<Region> {
+  claim result == regions_for(@grid, @sampled.values())
+
+  @surveyor.regions()
+}
 
 pub fn Plan.waiting(self) -> [Point] { @round[@done..] }
 

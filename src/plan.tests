@@ -157,7 +157,7 @@ test "the runs that a study's budget has to cover are just those of the first ro
 
 test "retries come out of the budget, ahead of new points" {
   world = World { fits_from: 3, leeway: 0, hangs: [(0, 0, 0), (0, 0, 0)] }
-  plan = sweep(world, grid_to(point(24), 8), 7, 3)
+  var plan = sweep(world, grid_to(point(24), 8), 7, 3)
   expect speeds(plan) == [0, 8, 16, 24, 4] and plan.spent == 7
   expect plan.regions().map(region => region.verdict)
     == [:unfinished, :ruled_out, :ruled_out, :ruled_out]
@@ -171,7 +171,7 @@ test "batches make the same runs as a sweep that makes one at a time" (
   attempts: FewAttempts,
 ) {
   grid = grid_to(point(last.0, last.1, last.2), step)
-  plan = sweep(world, grid, budget, attempts)
+  var plan = sweep(world, grid, budget, attempts)
   expect plan.samples() == one_at_a_time(world, grid, budget, attempts)
   expect plan.spent <= budget
   expect plan.spent == budget or plan.regions().all(region => region.verdict is not :unfinished)
@@ -226,7 +226,7 @@ test "enough matches end the sweep, even in the middle of the coarse grid" {
   expect speeds(sweep(world, grid, 100, 3)) == [0, 8, 16, 24, 4, 12, 2, 10, 3, 9]
   expect speeds(sweep(world, grid, 100, 3, 2)) == [0, 8, 16, 24, 4]
 
-  plan = sweep(world, grid, 100, 3, 1)
+  var plan = sweep(world, grid, 100, 3, 1)
   expect speeds(plan) == [0, 8]
   expect plan.regions().map(region => region.verdict) == [:unfinished, :unfinished, :unfinished]
 }
@@ -240,7 +240,7 @@ test "batches stop at the same match as a sweep that makes one run at a time" (
   enough: FewMatches,
 ) {
   grid = grid_to(point(last.0, last.1, last.2), step)
-  plan = sweep(world, grid, budget, attempts, enough)
+  var plan = sweep(world, grid, budget, attempts, enough)
   expect plan.samples() == one_at_a_time(world, grid, budget, attempts, enough_matches: enough)
   check_regions(world, last, plan.regions())
 

@@ -86,6 +86,16 @@ spec fn wants_only_new_points(region: Region, samples: [Sample]) -> Bool {
   }
 }
 
+// All that's promised of each region that the samples give.
+spec fn is_sound(region: Region, coarse: Steps, samples: [Sample]) -> Bool {
+  is_supported(region, samples)
+    and is_sampled(region, samples)
+    and wants_only_new_points(region, samples)
+    and has_grounds(region, samples)
+    and is_refined(region, coarse, samples)
+    and waits_its_turn(region, samples)
+}
+
 // An unfinished region has a point to run, so the sweep gets on.
 pub spec fn asks_for_new_points(region: Region, samples: [Sample]) -> Bool {
   wants_only_new_points(region, samples)
@@ -100,7 +110,7 @@ spec fn covers(regions: [Region], cell: Cell) -> Bool {
   }
 }
 
-// The regions that these samples give. `survey` works them out afresh, and a Surveyor keeps track.
+// The regions that these samples give. A Surveyor is proved to find just these.
 pub spec fn regions_for(grid: Grid, samples: [Sample]) -> [Region] {
   regions_in(grid.whole, grid.coarse, samples)
 }

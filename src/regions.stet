@@ -1,7 +1,7 @@
 // Divides the ranges into regions, and says what the samples show about each.
 //
 // The regions follow from the samples alone, so nothing can depend on the order in which they came.
-// region_rules.stet defines the terms that the claims use.
+// This file judges one cell, and surveyor.stet goes through them all. The other parts are proofs.
 part region_rules, steady, surveyor
 
 import ./evidence { Side }
@@ -22,57 +22,27 @@ pub table Verdict | is_resolved: Bool {
 // `can_wait` says that they're wanted only to search around a point that has no answer.
 pub data Region { cell: Cell, verdict: Verdict, wanted: List<Point> = [], can_wait: Bool = false }
 
-pub fn survey(grid: Grid, samples: [Sample]) -> List<Region> {
-  claim every region in result {
-    is_supported(region, samples) and is_sampled(region, samples)
-  }
-
-  claim every region in result { wants_only_new_points(region, samples) }
-  claim every region in result { has_grounds(region, samples) }
-  claim every region in result { is_refined(region, grid.coarse, samples) }
-  claim every region in result { waits_its_turn(region, samples) }
-  claim covers(result, grid.whole)
-  claim result == regions_for(grid, samples)
-
-  survey_cell(grid.whole, grid.coarse, samples)
-}
-
-// A cell is judged by every sample that it contains, and not just by its corners. A neighbor that's
-// subdivided puts samples on the face between them, and those may show what the corners missed.
-fn survey_cell(cell: Cell, coarse: Steps, nearby: [Sample]) -> List<Region> {
-  claim every region in result { is_part_of(region.cell, cell) }
-  claim every region in result { is_supported(region, nearby) and is_sampled(region, nearby) }
-  claim every region in result { wants_only_new_points(region, nearby) }
-  claim every region in result { has_grounds(region, nearby) }
-  claim every region in result { is_refined(region, coarse, nearby) }
-  claim every region in result { waits_its_turn(region, nearby) }
-  claim covers(result, cell)
-  claim result == regions_in(cell, coarse, nearby)
-
-  // Within the coarse grid, no run is spent inside a cell whose samples all have answers that
-  // agree, or one that has no answer at all.
-  claim if is_one_step(cell, coarse) and not calls_for_split(cell, nearby) {
-    result.size == 1
-      and result[0].cell == cell
-      and every point in result[0].wanted { is_corner(point, cell) }
-  }
-
-  samples = nearby.filter(sample => cell.contains(sample.point))
-  if as_region(cell, coarse, samples) is some(region) { return [region] }
-  survey_parts(parts_of(cell, coarse), coarse, samples)
-}
-
 // A cell is cut along the coarse grid's lines, until none crosses it.
 fn parts_of(cell: Cell, coarse: Steps) -> List<Cell> {
   cell.split(if cell.can_split(coarse) { coarse } else { fine })
 }
 
 // Given the samples in a cell, returns its one region, or none if its parts are to be surveyed.
+//
+// A cell is judged by every sample that it contains, and not just by its corners. A neighbor that's
+// subdivided puts samples on the face between them, and those may show what the corners missed.
 fn as_region(cell: Cell, coarse: Steps, samples: [Sample]) -> Region? {
   spec are_inside = every sample in samples { is_inside(sample.point, cell) }
 
   claim if are_inside { (result is none) == is_split(cell, coarse, samples) }
-  claim if result is some(region) { region.cell == cell and asks_for_new_points(region, samples) }
+  claim if result is some(region) { region.cell == cell }
+  claim if are_inside and result is some(region) { is_sound(region, coarse, samples) }
+
+  // Within the coarse grid, no run is spent inside a cell whose samples all have answers that
+  // agree, or one that has no answer at all.
+  claim if are_inside and is_one_step(cell, coarse) and not calls_for_split(cell, samples) {
+    result is some(region) and every point in region.wanted { is_corner(point, cell) }
+  }
 
   if cell.can_split(coarse) { return none }
 
@@ -91,28 +61,6 @@ fn as_region(cell: Cell, coarse: Steps, samples: [Sample]) -> Region? {
   }
 
   if must_split { none } else { Region { cell, verdict: verdict_of(samples) } }
-}
-
-fn survey_parts(parts: [Cell], coarse: Steps, samples: [Sample]) -> List<Region> {
-  claim every region in result {
-    any part in parts { is_part_of(region.cell, part) }
-  }
-
-  claim every region in result {
-    is_supported(region, samples) and is_sampled(region, samples)
-  }
-
-  claim every region in result { wants_only_new_points(region, samples) }
-  claim every region in result { has_grounds(region, samples) }
-  claim every region in result { is_refined(region, coarse, samples) }
-  claim every region in result { waits_its_turn(region, samples) }
-  claim every part in parts { covers(result, part) }
-  claim result == regions_across(parts, coarse, samples)
-
-  var regions = List<Region>()
-  for part in parts { regions.append(survey_cell(part, coarse, samples)) }
-
-  regions
 }
 
 // With no answer at all, there's nothing to search from. So a simulator that's broken costs only

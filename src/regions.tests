@@ -1,4 +1,4 @@
-import ./helpers { answer, crashed, grid_to, point }
+import ./helpers { answer, crashed, grid_to, point, survey }
 import ./samples { Outcome }
 
 const fits = answer([:within, :within])

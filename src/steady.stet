@@ -1,5 +1,6 @@
 // The harm that a verdict must never do is to rule out a scenario that fits, or to pass one that
 // doesn't, at a point that nobody ran. This file proves that it can't, if the simulator is steady.
+// It holds of any region that's sound, and Surveyor.regions claims that all of its regions are.
 part of regions
 
 // The side that each measurement would be on at each point, whether or not the point was run.
@@ -41,13 +42,13 @@ spec fn is_steady(truth: Truth, cell: Cell, measurement: Size) -> Bool {
 }
 
 pub proof fn no_match_is_ruled_out(
-  grid: Grid,
+  coarse: Steps,
   samples: [Sample],
   truth: Truth,
   region: Region,
   point: Point,
 ) {
-  require survey(grid, samples).has(region) and is_inside(point, region.cell)
+  require is_sound(region, coarse, samples) and is_inside(point, region.cell)
   require agrees_with(truth, samples)
   require every measurement: Size { is_steady(truth, region.cell, measurement) }
   claim if region.verdict is :ruled_out {
@@ -70,14 +71,14 @@ pub proof fn no_match_is_ruled_out(
 }
 
 pub proof fn no_miss_is_passed(
-  grid: Grid,
+  coarse: Steps,
   samples: [Sample],
   truth: Truth,
   region: Region,
   point: Point,
   measurement: Size,
 ) {
-  require survey(grid, samples).has(region) and is_inside(point, region.cell)
+  require is_sound(region, coarse, samples) and is_inside(point, region.cell)
   require agrees_with(truth, samples) and is_steady(truth, region.cell, measurement)
   require every sample in samples {
     if sample.outcome is :answered(readings) { measurement < readings.size }

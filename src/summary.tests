@@ -2,7 +2,7 @@ import ./evidence { Side }
 import ./grid { Cell }
 import ./helpers {
   answer, answer_at, box_study, carry_out, crashed, earlier_with, grid_to, line_study, point,
-  sample_after_hangs,
+  sample_after_hangs, survey,
 }
 import ./journal { Answer }
 import ./plan { Plan }
@@ -28,7 +28,7 @@ fn after(outcomes: [Outcome], ending: Ending = :finished) -> Text {
     Sample { point: point(4 * at), retries, outcome: outcomes[at] }
   })
 
-  describe(given, Findings { ..findings_with(made, regions.survey(given.grid(), made)), ending })
+  describe(given, Findings { ..findings_with(made, survey(given.grid(), made)), ending })
 }
 
 const fits = answer([:within])
@@ -85,7 +85,7 @@ test "the budget is said to have run out just when a larger one would make more 
   needed = sweep_of(ample, behaviors).spent
   for budget in 3..=needed + 1 {
     given = Study { ..ample, budget }
-    progress = sweep_of(given, behaviors)
+    var progress = sweep_of(given, behaviors)
     text = describe(given, findings_with(progress.samples(), progress.regions()))
     expect text.starts_with(if budget < needed { "The budget ran out" } else { "Nothing is left" })
   }

@@ -1,17 +1,19 @@
-// Keeps a survey from one round to the next, and looks again only where there are new samples.
+// Finds the regions, for both the rounds and the reports.
 //
 // Following a thin band takes thousands of rounds of a few runs each, so a round can't afford to go
-// over all the samples. This is proved to find the same regions as a survey made afresh.
+// over all the samples. A surveyor keeps its cells, and looks again only at those with new samples.
 part of regions
 
 pub type Surveyor {
   pub readonly grid: Grid,
+  // In the order in which they were added. The tree has taken in the first `surveyed` of them.
+  added: List<Shared> = [],
+  surveyed: Size = 0,
   root: Tree,
-  // The samples that the tree has taken in, and those that it hasn't yet.
-  surveyed: ProofOnly<List<Sample>> = proof_only([]),
-  fresh: List<Shared> = [],
 }
-  claim is_tree_of(@root, @grid.whole, @grid.coarse, @surveyed) and is_ranked(@root)
+  claim @surveyed <= @added.size
+  claim is_tree_of(@root, @grid.whole, @grid.coarse, values_of(@added[..@surveyed]))
+  claim is_ranked(@root)
 
 // Up to eight regions have a sample on their borders.
 type Shared = Frozen<Sample>
@@ -27,7 +29,7 @@ table Urgency | rank: Int {
 // greatest urgency of any region in it.
 type Tree = leaf(Region, List<Shared>) | branch(Cell, urgency: Urgency, parts: List<Tree>)
 
-pub spec fn Surveyor.samples(self) -> [Sample] { @surveyed + values_of(@fresh) }
+pub spec fn Surveyor.samples(self) -> [Sample] { values_of(@added) }
 
 pub fn Surveyor.new(grid: Grid) -> Surveyor {
   claim result.grid == grid and result.samples().size == 0
@@ -38,7 +40,21 @@ pub fn Surveyor.new(grid: Grid) -> Surveyor {
 pub fn Surveyor.add(edit self, sample: Sample) {
   claim @grid == old @grid and @samples() == (old self).samples() + [sample]
 
-  @fresh.push(Frozen.of(sample))
+  @added.push(Frozen.of(sample))
+}
+
+// Returns all the regions, in the survey's order.
+pub fn Surveyor.regions(edit self) -> List<Region> {
+  claim @grid == old @grid and @samples() == (old self).samples()
+  claim result == regions_for(@grid, @samples())
+  claim every region in result { is_sound(region, @grid.coarse, @samples()) }
+  claim covers(result, @grid.whole)
+
+  @catch_up()
+  proof tree_has_the_regions(@root, @grid.whole, @grid.coarse, @samples())
+  proof tree_is_sound(@root, @grid.whole, @grid.coarse, @samples())
+  proof tree_covers_its_cell(@root, @grid.whole, @grid.coarse, @samples())
+  @root.regions_from(:settled)
 }
 
 // Returns the regions that have the next round, in the survey's order.
@@ -47,13 +63,20 @@ pub fn Surveyor.due_regions(edit self) -> List<Region> {
   claim result == due_among(regions_for(@grid, @samples()))
   claim every region in result { asks_for_new_points(region, @samples()) }
 
-  @root.add(@grid.coarse, @fresh, @surveyed)
-  @surveyed = proof_only(@surveyed + values_of(@fresh))
-  @fresh.clear()
+  @catch_up()
   proof urgency_is_greatest(@root)
-  proof tree_has_the_regions(@root, @grid.whole, @grid.coarse, @surveyed)
+  proof tree_has_the_regions(@root, @grid.whole, @grid.coarse, @samples())
+  proof tree_is_sound(@root, @grid.whole, @grid.coarse, @samples())
   greatest = @root.urgency()
   if greatest is :settled { [] } else { @root.regions_from(greatest) }
+}
+
+fn Surveyor.catch_up(edit self) {
+  claim @grid == old @grid and @added == old @added and @surveyed == @added.size
+
+  prove values_of(@added) == values_of(@added[..@surveyed]) + values_of(@added[@surveyed..])
+  @root.add(@grid.coarse, @added[@surveyed..], proof_only(values_of(@added[..@surveyed])))
+  @surveyed = @added.size
 }
 
 fn Region.urgency(self) -> Urgency {
@@ -161,8 +184,9 @@ spec fn is_tree_of(tree: Tree, cell: Cell, coarse: Steps, nearby: [Sample]) -> B
     :leaf(region, held) => values_of(held) == samples
       and as_region(cell, coarse, samples) == region
       and not is_split(cell, coarse, samples)
-      and asks_for_new_points(region, samples)
+      and is_sound(region, coarse, samples)
     :branch(_, _, parts) => is_split(cell, coarse, samples)
+      and parts_of(cell, coarse) returns _
       and parts.map(part => part.cell()) == parts_of(cell, coarse)
       and every part in parts { is_tree_of(part, part.cell(), coarse, samples) }
   }
@@ -200,22 +224,13 @@ proof fn urgency_is_greatest(tree: Tree) {
 proof fn tree_has_the_regions(tree: Tree, cell: Cell, coarse: Steps, nearby: [Sample]) {
   require is_tree_of(tree, cell, coarse, nearby)
   claim regions_of(tree) == regions_in(cell, coarse, nearby)
-  claim every region in regions_of(tree) {
-    is_part_of(region.cell, cell) and asks_for_new_points(region, nearby)
-  }
 
   if tree is :branch(_, _, parts) {
     samples = inside(nearby, cell)
-    prove every part in parts {
-      regions_of(part) == regions_in(part.cell(), coarse, samples)
-        and every region in regions_of(part) {
-          is_part_of(region.cell, part.cell()) and asks_for_new_points(region, samples)
-        }
-    } by {
+    prove every part in parts { regions_of(part) == regions_in(part.cell(), coarse, samples) } by {
       tree_has_the_regions(part, part.cell(), coarse, samples)
     }
 
-    prove every part in parts { is_part_of(part.cell(), cell) }
     parts_have_the_regions(parts, coarse, samples)
   }
 }
@@ -227,6 +242,57 @@ proof fn parts_have_the_regions(parts: [Tree], coarse: Steps, samples: [Sample])
 
   if parts.size > 0 {
     parts_have_the_regions(parts[..parts.size - 1], coarse, samples)
+  }
+}
+
+proof fn tree_is_sound(tree: Tree, cell: Cell, coarse: Steps, nearby: [Sample]) {
+  require is_tree_of(tree, cell, coarse, nearby)
+  claim every region in regions_of(tree) {
+    is_part_of(region.cell, cell) and is_sound(region, coarse, nearby)
+  }
+
+  samples = inside(nearby, cell)
+  if tree is :branch(_, _, parts) {
+    prove every part in parts {
+      every region in regions_of(part) {
+        is_part_of(region.cell, part.cell()) and is_sound(region, coarse, samples)
+      }
+    } by {
+      tree_is_sound(part, part.cell(), coarse, samples)
+    }
+
+    prove every part in parts { is_part_of(part.cell(), cell) }
+  }
+
+  prove every region in regions_of(tree) {
+    is_part_of(region.cell, cell) and is_sound(region, coarse, samples)
+  }
+
+  prove every region in regions_of(tree) { is_sound(region, coarse, nearby) } by {
+    outside_is_ignored(region, cell, coarse, nearby)
+  }
+}
+
+// The samples outside a cell have no bearing on a region in it.
+proof fn outside_is_ignored(region: Region, cell: Cell, coarse: Steps, nearby: [Sample]) {
+  require is_part_of(region.cell, cell) and is_sound(region, coarse, inside(nearby, cell))
+  claim is_sound(region, coarse, nearby)
+}
+
+proof fn tree_covers_its_cell(tree: Tree, cell: Cell, coarse: Steps, nearby: [Sample]) {
+  require is_tree_of(tree, cell, coarse, nearby)
+  claim covers(regions_of(tree), cell)
+
+  if tree is :branch(_, _, parts) {
+    prove every part in parts { covers(regions_of(part), part.cell()) } by {
+      tree_covers_its_cell(part, part.cell(), coarse, inside(nearby, cell))
+    }
+
+    prove every point: Point {
+      if is_inside(point, cell) {
+        any part in parts { is_inside(point, part.cell()) }
+      }
+    }
   }
 }
 

@@ -75,7 +75,7 @@ test "a point that always hangs is given up on, and a crash isn't retried" {
   answer_all()
   Exec.register("sim", hang, ["40"])
   Exec.register("sim", Script { code: 1 }, ["80"])
-  (progress, _) = sweep_line(4)
+  var progress = sweep_line(4).0
   expect outcomes_in(progress)
     == "40++ hung, 60 matches, 80 failed, 50 matches, 70 matches, 45 contradicts, 75 contradicts"
   expect Exec.calls.size == 9
