@@ -118,7 +118,7 @@ proof fn start_alike(terms: Terms, other: Terms, first: [Sample], second: [Sampl
 // The plan has done just what a sweep of one run at a time would have. Between rounds, it may not
 // have surveyed yet.
 pub spec fn Plan.is_on_course(self) -> Bool {
-  made = @sampled.values()
+  made = @sampled()
   is_start_of_sweep(@terms(), made)
     and queue(@grid, made)
       == if @waiting().is_empty() { round_after(@grid, made) } else { @waiting() }

@@ -8,7 +8,7 @@ part order
 
 import ./grid { Grid, Point, has_no_repeats }
 import ./regions { Region, Surveyor, due_among, regions_for }
-import ./samples { Outcome, Sample, has_full_fit, runs_of, total_runs }
+import ./samples { Outcome, Sample, has_full_fit, has_sample_at, runs_of, total_runs }
 
 pub type Attempts = Size where it >= 1
 pub type EnoughMatches = Int where it >= 1
@@ -23,26 +23,25 @@ pub type Plan {
   enough_matches: EnoughMatches?,
   pub readonly spent: Size = 0,
   matched: Size = 0,
-  // In the order in which they were chosen.
-  pub readonly sampled: Map<Point, Sample> = Map(),
+  // This holds the samples, in the order in which they were chosen.
   surveyor: Surveyor,
   // The points that the latest survey asked for. The first `done` have had their turn.
   round: List<Point> = [],
   done: Size = 0,
 }
   claim @spent <= @budget
-  claim every point, sample in @sampled { sample.point == point }
-  claim @surveyor.grid == @grid and @surveyor.samples() == @sampled.values()
+  claim has_no_repeats(@sampled().map(sample => sample.point))
+  claim @surveyor.grid == @grid
   claim @done <= @round.size
-  claim every at in @done..@round.size { not @sampled.has(@round[at]) }
+  claim every at in @done..@round.size { not has_sample_at(@sampled(), @round[at]) }
   claim has_no_repeats(@round)
-  claim @spent == total_runs(@sampled.values())
-  claim @matched == match_count(@sampled.values())
+  claim @spent == total_runs(@sampled())
+  claim @matched == match_count(@sampled())
   claim if @enough_matches is some(enough) { @matched <= enough }
   // A point's result is never replaced or dropped.
-  claim every method {
-    every point, sample in old @sampled { @sampled.get(point) == sample }
-  }
+  claim every method { (old self).sampled().is_prefix_of(@sampled()) }
+
+pub spec fn Plan.sampled(self) -> [Sample] { @surveyor.samples() }
 
 pub fn Plan.new(
   grid: Grid,
@@ -55,10 +54,10 @@ pub fn Plan.new(
   Plan { grid, budget, attempts, enough_matches, surveyor: Surveyor.new(grid) }
 }
 
-pub fn Plan.samples(self) -> List<Sample> { @sampled.values() }
+pub fn Plan.samples(self) -> List<Sample> { @surveyor.list_samples() }
 
 pub fn Plan.regions(edit self) -> List<Region> {
-  claim result == regions_for(@grid, @sampled.values())
+  claim result == regions_for(@grid, @sampled())
 
   @surveyor.regions()
 }
@@ -76,19 +75,18 @@ pub fn Plan.next_batch(edit self) -> Batch? {
   // No point is handed out twice, though several cells may want it.
   claim if result is some(batch) {
     every at, point in batch.points {
-      not @sampled.has(point) and every earlier in 0..at { batch.points[earlier] != point }
+      not has_sample_at(@sampled(), point)
+        and every earlier in 0..at { batch.points[earlier] != point }
     }
   }
 
   claim if (old self).is_on_course() { @is_on_course() }
 
   // The plan stops only where a sweep of one run at a time would.
-  claim if (old self).is_on_course() and result is none {
-    is_whole_sweep(@terms(), @sampled.values())
-  }
+  claim if (old self).is_on_course() and result is none { is_whole_sweep(@terms(), @sampled()) }
 
   claim if result is none and @spent < @budget and @enough_matches != @matched {
-    every region in regions_for(@grid, @sampled.values()) { region.verdict is not :unfinished }
+    every region in regions_for(@grid, @sampled()) { region.verdict is not :unfinished }
   }
 
   claim if result is some(batch) {
@@ -119,16 +117,10 @@ pub fn Plan.record(edit self, batch: Batch, samples: [Sample]) {
   proved require @has_room_for(samples.size)
   proved require every sample in samples { batch.points.has(sample.point) }
   proved require @spent + total_runs(samples) <= @budget
-  proved require every sample in samples { not @sampled.has(sample.point) }
+  proved require every sample in samples { not has_sample_at(@sampled(), sample.point) }
   proved require has_no_repeats(samples.map(sample => sample.point))
-  claim @sampled.values() == (old @sampled).values() + samples
+  claim @sampled() == (old self).sampled() + samples
   claim @spent == old @spent + total_runs(samples)
-  claim every sample in samples { @sampled.get(sample.point) == sample }
-  claim every point, sample in @sampled {
-    (old @sampled).get(point) == sample or samples.has(sample)
-  }
-
-  claim every point, sample in old @sampled { @sampled.get(point) == sample }
   claim if (old self).is_on_course()
       and (old self).expects(samples)
       and samples.size == batch.points.size {
@@ -137,12 +129,10 @@ pub fn Plan.record(edit self, batch: Batch, samples: [Sample]) {
 
   spec start = self
   for at, sample in samples {
-    invariant @sampled.values() == (old @sampled).values() + samples[..at]
-    invariant @surveyor.grid == @grid and @surveyor.samples() == @sampled.values()
+    invariant @sampled() == (old self).sampled() + samples[..at]
+    invariant @surveyor.grid == @grid
     invariant @matched == old @matched + match_count(samples[..at])
-    invariant every later in at..samples.size { not @sampled.has(samples[later].point) }
 
-    @sampled[sample.point] = sample
     @surveyor.add(sample)
     @spent += sample.run_count()
     if sample.matches() { @matched += 1 }
@@ -150,7 +140,7 @@ pub fn Plan.record(edit self, batch: Batch, samples: [Sample]) {
 
   @done += batch.points.size
   proof if start.is_on_course() and start.expects(samples) {
-    batch_is_one_at_a_time(@terms(), start.sampled.values(), samples, samples.size)
+    batch_is_one_at_a_time(@terms(), start.sampled(), samples, samples.size)
   }
 }
 

@@ -216,8 +216,9 @@ fn check_regions(world: World, last: (Small, Small, Small), regions: [Region]) {
 
 test "a larger budget only adds points" (world: World, step: Spacing, budget: Budget) {
   grid = grid_to(point(6, 6, 6), step)
-  fewer = sweep(world, grid, budget, 2).sampled.keys()
-  expect sweep(world, grid, budget + 20, 2).sampled.keys().first_items(fewer.size) == fewer
+  fewer = sweep(world, grid, budget, 2).samples().map(sample => sample.point)
+  more = sweep(world, grid, budget + 20, 2).samples().map(sample => sample.point)
+  expect more.first_items(fewer.size) == fewer
 }
 
 test "enough matches end the sweep, even in the middle of the coarse grid" {

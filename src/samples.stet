@@ -55,6 +55,10 @@ pub spec fn runs_of(sample: Sample) -> Int { sample.retries + 1 }
 
 pub spec fn total_runs(samples: [Sample]) -> Int { samples.sum(sample => runs_of(sample)) }
 
+pub spec fn has_sample_at(samples: [Sample], point: Point) -> Bool {
+  any sample in samples { sample.point == point }
+}
+
 pub spec fn has_answer(sample: Sample) -> Bool { sample.outcome is :answered(_) }
 
 pub spec fn has_miss(sample: Sample) -> Bool {

@@ -37,6 +37,12 @@ pub fn Surveyor.new(grid: Grid) -> Surveyor {
   Surveyor { grid, root: Tree.of(grid.whole, grid.coarse, []) }
 }
 
+pub fn Surveyor.list_samples(self) -> List<Sample> {
+  claim result == @samples()
+
+  @added.map(shared => shared.value)
+}
+
 pub fn Surveyor.add(edit self, sample: Sample) {
   claim @grid == old @grid and @samples() == (old self).samples() + [sample]
 

@@ -44,10 +44,10 @@ pub fn Sweep.run(self) -> Swept {
 
   // The plan has just the samples that the runs and the reused answers gave.
   claim if succeeds {
-    every _, sample in result.plan.sampled { was_given(sample) }
+    every sample in result.plan.sampled() { was_given(sample) }
   }
 
-  claim if succeeds { has_all_given(result.plan.sampled) }
+  claim if succeeds { has_all_given(result.plan.sampled()) }
 
   // Whatever `jobs` is, and however the runs overlap, the samples are those of one run at a time.
   spec terms = Terms {
@@ -58,18 +58,18 @@ pub fn Sweep.run(self) -> Swept {
   }
 
   claim if succeeds and result.ending is :finished and is_stopped never returned true {
-    is_whole_sweep(terms, result.plan.sampled.values())
+    is_whole_sweep(terms, result.plan.sampled())
   }
 
   // That leaves out a sweep that's stopped, so it mustn't stop without cause.
   claim if succeeds and result.ending is :interrupted { is_stopped returned true }
   claim if succeeds and result.ending is :cannot_start(why) {
-    any _, sample in result.plan.sampled { sample.outcome == :not_started(why) }
+    any sample in result.plan.sampled() { sample.outcome == :not_started(why) }
   }
 
   // However it ends, it never has more matches than were asked for.
   claim if succeeds and @study.enough_matches is some(enough) {
-    match_count(result.plan.sampled.values()) <= enough
+    match_count(result.plan.sampled()) <= enough
   }
 
   // One point's hang or crash never stops another's run. Nothing here races a task or gives it a
@@ -89,8 +89,8 @@ pub fn Sweep.run(self) -> Swept {
   while progress.next_batch() is some(batch) {
     invariant if is_stopped never returned true { progress.is_on_course() }
 
-    invariant every _, sample in progress.sampled { was_given(sample) }
-    invariant has_all_given(progress.sampled)
+    invariant every sample in progress.sampled() { was_given(sample) }
+    invariant has_all_given(progress.sampled())
 
     made = @run_batch(batch, edit reused)
     progress.record(batch, made)
@@ -112,10 +112,14 @@ spec fn was_given(sample: Sample) -> Bool {
   Sweep.reuse_answer returned sample or Sweep.run_with_retries returned sample
 }
 
-// Each sample that was given is here, under the point that it was asked for.
-spec fn has_all_given(sampled: Map<Point, Sample>) -> Bool {
-  every Sweep.reuse_answer(_, point, _) returned sample { sampled.get(point) == sample }
-    and every Sweep.run_with_retries(_, point, _) returned sample { sampled.get(point) == sample }
+// Each sample that was given is here, and is of the point that it was asked for.
+spec fn has_all_given(samples: [Sample]) -> Bool {
+  every Sweep.reuse_answer(_, point, _) returned sample {
+    samples.has(sample) and sample.point == point
+  }
+    and every Sweep.run_with_retries(_, point, _) returned sample {
+      samples.has(sample) and sample.point == point
+    }
 }
 
 // The samples are in the batch's order, whatever order they finish in. The answers that were reused
@@ -159,17 +163,7 @@ fn Sweep.run_batch(self, batch: Batch, edit reused: List<Frozen<Answer>>) -> Lis
     }
   }
 
-  claim if succeeds {
-    every Sweep.reuse_answer(_, point, _) returned sample {
-      result.has(sample) and sample.point == point
-    }
-  }
-
-  claim if succeeds {
-    every Sweep.run_with_retries(_, point, _) returned sample {
-      result.has(sample) and sample.point == point
-    }
-  }
+  claim if succeeds { has_all_given(result) }
 
   // Nothing is launched for a point that has an answer to reuse.
   claim before Sweep.run_with_retries(_, point, _) { @reusable_at(point) is none }
