@@ -35,8 +35,6 @@ None.
 - Within a round, cells of the same size are taken roughly from the lowest speeds up.
 - Runs are made in batches, and a point that hangs holds up the next batch. A hang that a retry mends
   costs a run, and changes nothing else.
-- Each point's retries are set aside in advance, so at most one point runs at once for every `attempts`
-  runs that are left.
 - A batch has no more points than there are matches still to find, even if some have answers to reuse.
 - A hang that the budget left no room to retry counts as no answer.
 
@@ -65,7 +63,6 @@ None.
   another name, then about earlier answers that fit, and last about the simulator's file.
 - The journal keeps up to `max_output_bytes` of each stream, with U+FFFD for bytes that aren't UTF-8.
 - A line that a failed write cut short stays in the journal, and the next one begins on a line of its own.
-- If the journal can't be written, the sweep stops with no reports, and so with no second checksum.
 - If the results folder is renamed during a sweep, the reports follow it.
 
 ### Reuse

@@ -1,10 +1,11 @@
 #!/usr/bin/env python3
-"""Sweeps the example with the built program, and makes four checks of it.
+"""Sweeps the example with the built program, and checks what README.md says of it.
 
 1. Its reports agree with the crash worked out at every point of the fine grid, whatever --jobs is.
 2. A sweep with smaller steps reuses all its runs, and has a fresh sweep's reports.
 3. A sweep that stops at enough matches is the start of the whole one, and --reuse finishes it.
 4. What a sweep rules out when its budget is spent can be reopened by finishing it.
+5. Matches that hide between the coarse samples are found with a smaller step.
 """
 import csv
 import hashlib
@@ -21,10 +22,10 @@ AXES = ["speed", "grip", "reaction"]
 CSV_FILES = ["runs.csv", "matches.csv", "resolved.csv", "unresolved.csv"]
 
 
-def sweep(out, jobs, *options, study=EXAMPLE / "study.json"):
+def sweep(out, jobs, *options, study="study.json"):
     """Returns the contents of the results."""
     simulator = ["--simulator", EXAMPLE / "simulator"]
-    command = [os.environ["PROGRAM"], study, *simulator, "--out", out, "-j", jobs, *options]
+    command = [os.environ["PROGRAM"], EXAMPLE / study, *simulator, "--out", out, "-j", jobs, *options]
     subprocess.run(command, check=True, stdout=subprocess.DEVNULL)
     return contents(out)
 
@@ -92,13 +93,9 @@ def check_against_the_crash(folder):
 
 
 def check_reuse_with_smaller_steps(folder):
-    halved = json.loads((EXAMPLE / "study.json").read_text())
-    for axis in AXES:
-        halved[axis]["coarse_step"] /= 2
-    Path("halved.json").write_text(json.dumps(halved))
     before = contents(folder)
-    fresh = sweep("fresh", "4", study="halved.json")
-    continued = sweep("continued", "16", "--reuse", folder, study="halved.json")
+    fresh = sweep("fresh", "4", study="finer.json")
+    continued = sweep("continued", "16", "--reuse", folder, study="finer.json")
     for name in CSV_FILES:
         assert continued[name] == fresh[name], f"{name} differs with --reuse"
     assert continued["summary.txt"] == fresh["summary.txt"] + b"Reused from earlier sweeps: 1829 of 2003 runs\n"
@@ -107,8 +104,6 @@ def check_reuse_with_smaller_steps(folder):
 
 
 def check_enough_matches(folder):
-    until_five = json.loads((EXAMPLE / "study.json").read_text()) | {"enough_matches": 5}
-    Path("five.json").write_text(json.dumps(until_five))
     whole = contents(folder)
 
     # The fifth match is run 238. Whatever --jobs is, nothing is launched after it.
@@ -126,16 +121,16 @@ def check_enough_matches(folder):
 
 
 def check_reopened_region():
-    other = json.loads((EXAMPLE / "study.json").read_text())
-    other["evidence"][0] |= {"measured": 17, "tolerance": 1.5}
-    other["evidence"][1] |= {"measured": 39, "tolerance": 1}
-    Path("short.json").write_text(json.dumps(other | {"budget": 300}))
-    Path("ample.json").write_text(json.dumps(other))
-    short = sweep("short", "16", study="short.json")
-    ample = sweep("ample", "16", "--reuse", "short", study="ample.json")
+    short = sweep("short", "16", study="small_budget.json")
+    ample = sweep("ample", "16", "--reuse", "short", study="large_budget.json")
     assert b"\n48,56,0.6,0.7,1.6,1.8,ruled_out" in short["resolved.csv"]
     assert ample["summary.txt"].startswith(b"Nothing is left to refine.\n")
     assert b",52,0.675,1.65," in ample["matches.csv"]
+
+
+def check_hidden_matches():
+    assert b"\nNot ruled out: none\n" in sweep("peak", "16", study="peak.json")["summary.txt"]
+    assert b"\nSamples: 17 matching," in sweep("peak_finer", "16", study="peak_finer.json")["summary.txt"]
 
 
 sweep("whole", "16")
@@ -143,3 +138,4 @@ check_against_the_crash("whole")
 check_reuse_with_smaller_steps("whole")
 check_enough_matches("whole")
 check_reopened_region()
+check_hidden_matches()

@@ -1,0 +1,11 @@
+{
+  "speed": {"from": 40, "to": 120, "coarse_step": 8, "fine_step": 2},
+  "grip": {"from": 0.5, "to": 0.9, "coarse_step": 0.1, "fine_step": 0.025},
+  "reaction": {"from": 0.6, "to": 1.8, "coarse_step": 0.2, "fine_step": 0.05},
+  "evidence": [
+    {"name": "skid_m", "measured": 16, "tolerance": 1.5},
+    {"name": "rest_m", "measured": 45, "tolerance": 1}
+  ],
+  "budget": 3000,
+  "timeout_seconds": 10
+}
