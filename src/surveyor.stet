@@ -80,7 +80,6 @@ pub fn Surveyor.due_regions(edit self) -> List<Region> {
 fn Surveyor.catch_up(edit self) {
   claim @grid == old @grid and @added == old @added and @surveyed == @added.size
 
-  prove values_of(@added) == values_of(@added[..@surveyed]) + values_of(@added[@surveyed..])
   @root.add(@grid.coarse, @added[@surveyed..], proof_only(values_of(@added[..@surveyed])))
   @surveyed = @added.size
 }

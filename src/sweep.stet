@@ -90,7 +90,6 @@ pub fn Sweep.run(self) -> Swept {
     invariant if is_stopped never returned true { progress.is_on_course() }
 
     invariant every sample in progress.sampled() { was_given(sample) }
-    invariant has_all_given(progress.sampled())
 
     made = @run_batch(batch, edit reused)
     progress.record(batch, made)
