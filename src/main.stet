@@ -52,6 +52,9 @@ claim before sweep.Sweep.run(_) { io.Folder.save_new(_, "simulator.json") return
 // Reports are only saved for a sweep that returned, which it doesn't if it lost a journal line.
 claim before save_reports(_, _, _) { sweep.Sweep.run returned _ }
 
+// Earlier answers are kept only after the last run.
+claim before journal.Journal.note_kept(_, _) { sweep.Sweep.run returned _ }
+
 // However the sweep ended, its reports are told of a check of the simulator that was made after it.
 claim before fingerprint.Fingerprint.has_changed(_, _) { sweep.Sweep.run returned _ }
 
